@@ -1,0 +1,33 @@
+// Helpers that the tests share. They call none of the package's functions.
+
+import ./region { Range, Region }
+
+pub fn box(ends: [(Int, Int)]) -> Region {
+  Region { ranges: ends.map(((low, high)) => Range { low, high }) }
+}
+
+// Lists every point of a small region.
+pub fn points_of(region: Region) -> List<List<Int>> {
+  var points: List<List<Int>> = [[]]
+  for range in region.ranges {
+    var longer = List<List<Int>>()
+    for point in points {
+      for score in range.low..=range.high { longer.push(point + [score]) }
+    }
+
+    points = longer
+  }
+
+  points
+}
+
+// With so few scores, generated points often tie and generated boxes often touch.
+pub type SmallScore = Int where -2 <= it <= 2
+
+pub data SmallBox { ends: [(SmallScore, SmallScore); 3] }
+
+pub fn SmallBox.region(self) -> Region { box(@ends.map(((a, b)) => (min(a, b), max(a, b)))) }
+
+pub data SmallPoint { scores: [SmallScore; 3] }
+
+pub fn SmallPoint.list(self) -> List<Int> { @scores.map(score => Int(score)) }
