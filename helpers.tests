@@ -31,3 +31,16 @@ pub fn SmallBox.region(self) -> Region { box(@ends.map(((a, b)) => (min(a, b), m
 pub data SmallPoint { scores: [SmallScore; 3] }
 
 pub fn SmallPoint.list(self) -> List<Int> { @scores.map(score => Int(score)) }
+
+// Lists the points of all these regions in order. A point that's in two of them is listed twice.
+pub fn points_of_all(regions: [Region]) -> List<List<Int>> {
+  regions.flat_map(region => points_of(region)).sorted()
+}
+
+pub fn is_no_worse(scores: [Int], other: [Int]) -> Bool {
+  for i, score in scores {
+    if score > other[i] { return false }
+  }
+
+  true
+}

@@ -32,3 +32,55 @@ pub fn Region.volume(self) -> big.Integer {
 
   volume
 }
+
+// Whether these scores match or beat any of the region's points.
+pub fn Region.is_reached_by(self, scores: [Int]) -> Bool {
+  require scores.size == @ranges.size
+
+  every i, range in @ranges { scores[i] <= range.high }
+}
+
+// Cuts away the points that these scores match or beat, and returns the rest as separate boxes.
+// Each box has the points that are better on one objective, and on none of those before it.
+pub fn Region.parts_unbeaten_by(self, scores: [Int]) -> List<Region> {
+  require scores.size == @ranges.size
+
+  if not @is_reached_by(scores) { return [self] }
+  var parts = List<Region>(), rest = self
+  for objective, score in scores {
+    range = @ranges[objective]
+    if range.low < score {
+      parts.push(rest.with_range(objective, Range { low: range.low, high: score - 1 }))
+      rest.ranges[objective] = Range { low: score, high: range.high }
+    }
+  }
+
+  parts
+}
+
+// Returns, as separate boxes, the points that come after these scores when the objectives are
+// compared in order. Each box has the points that are worse on one objective, and tie on all of
+// those before it.
+pub fn Region.parts_after(self, scores: [Int]) -> List<Region> {
+  require @contains(scores)
+
+  var parts = List<Region>(), rest = self
+  for objective, score in scores {
+    range = @ranges[objective]
+    if score < range.high {
+      parts.push(rest.with_range(objective, Range { low: score + 1, high: range.high }))
+    }
+
+    rest.ranges[objective] = Range { low: score, high: score }
+  }
+
+  parts
+}
+
+fn Region.with_range(self, objective: Size, range: Range) -> Region {
+  require objective < @ranges.size
+
+  var changed = self
+  changed.ranges[objective] = range
+  changed
+}

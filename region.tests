@@ -1,4 +1,4 @@
-import ./helpers { SmallBox, SmallPoint, box, points_of }
+import ./helpers { SmallBox, SmallPoint, box, is_no_worse, points_of, points_of_all }
 
 expect "{box([(-3, 4), (7, 7)])}" == "-3..=4 x 7..=7"
 
@@ -18,4 +18,31 @@ test "a region's volume is its number of points" (small: SmallBox) {
 test "the widest ranges have an exact volume" {
   widest = (Int.min_value(), Int.max_value())
   expect box([widest, widest, widest]).volume() == big.Integer.from_int(2).pow(192)
+}
+
+expect box([(0, 9), (0, 9)]).parts_unbeaten_by([3, 5])
+  == [box([(0, 2), (0, 9)]), box([(3, 9), (0, 4)])]
+
+test "a cut keeps each unbeaten point once" (small: SmallBox, point: SmallPoint) {
+  (whole, scores) = (small.region(), point.list())
+  unbeaten = points_of(whole).filter(other => not is_no_worse(scores, other))
+  expect points_of_all(whole.parts_unbeaten_by(scores)) == unbeaten
+}
+
+expect box([(0, 9), (0, 9)]).parts_after([3, 5]) == [box([(4, 9), (0, 9)]), box([(3, 3), (6, 9)])]
+
+test "a cut keeps each later point once" (small: SmallBox) {
+  whole = small.region()
+  points = points_of(whole)
+  for at, scores in points {
+    expect points_of_all(whole.parts_after(scores)) == points[at + 1..]
+  }
+}
+
+test "cuts work at the ends of the integers" {
+  (least, most) = (Int.min_value(), Int.max_value())
+  line = box([(least, most)])
+  expect line.parts_unbeaten_by([least]).is_empty() and line.parts_after([most]).is_empty()
+  expect line.parts_unbeaten_by([most]) == [box([(least, most - 1)])]
+  expect line.parts_after([least]) == [box([(least + 1, most)])]
 }
