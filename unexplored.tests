@@ -1,0 +1,40 @@
+import ./helpers { SmallBox, SmallPoint, box, is_no_worse, points_of, points_of_all }
+
+// The number in up_to picks one of the largest box's points.
+type Removal = largest | up_to(u8) | beaten_by(SmallPoint)
+
+test "the boxes hold what a plain list of points does" (small: SmallBox, removals: List<Removal>) {
+  var space = Unexplored.new(small.region()), model = points_of(small.region())
+  for removal in removals {
+    asked = points_of(space.largest() else break)
+    match removal {
+      :largest => {
+        space.remove_largest()
+        model.retain(point => not asked.has(point))
+      }
+      :up_to(pick) => {
+        least = asked[Int(pick) % asked.size]
+        space.remove_up_to(least)
+        model.retain(point => not asked.has(point) or point > least)
+      }
+      :beaten_by(found) => {
+        space.remove_beaten_by(found.list())
+        model.retain(point => not is_no_worse(found.list(), point))
+      }
+    }
+
+    regions = space.largest_first()
+    expect points_of_all(regions) == model
+    expect regions.map(region => -points_of(region).size).is_sorted()
+    expect space.largest() == regions.first()
+  }
+}
+
+test "of two huge boxes that differ by one point, the larger comes first" {
+  huge = 1 << 62
+  for (first, second) in [(huge + 1, huge), (huge, huge + 1)] {
+    var space = Unexplored.new(box([(0, 0), (1, first)]))
+    insert_all(edit space.entries, [box([(1, 1), (1, second)])])
+    expect space.largest()?.volume().to_int() == huge + 1
+  }
+}
