@@ -1,0 +1,84 @@
+import ./helpers { box }
+
+fn found(plan: Str, scores: [Int]) -> Answer<Text> { :found(Solution { scores, plan }) }
+
+fn explorer_of(ends: [(Int, Int)]) -> Explorer<Text> { Explorer.new(box(ends).ranges) }
+
+fn Explorer.plans<Plan: Owned + Copy>(self) -> List<Plan> {
+  @front().map(solution => solution.plan)
+}
+
+// Answers a request, which has to be for these limits.
+fn reply(edit explorer: Explorer<Text>, ends: [(Int, Int)], take answer: Answer<Text>) {
+  expect explorer.next_request() == box(ends) and not explorer.is_complete()
+  explorer.answer(box(ends), answer)
+}
+
+test "two objectives take one request for each compromise, and one more" {
+  var explorer = explorer_of([(0, 99), (0, 9)])
+  reply(edit explorer, [(0, 99), (0, 9)], found("bus", [10, 8]))
+  reply(edit explorer, [(11, 99), (0, 7)], found("train", [40, 3]))
+  expect explorer.unexplored() == [box([(41, 99), (0, 2)])]
+  reply(edit explorer, [(41, 99), (0, 2)], :none_exists)
+  expect explorer.is_complete() and explorer.next_request() is none
+  expect explorer.plans() == ["bus", "train"] and explorer.unexplored().is_empty()
+}
+
+test "a solution leaves the front when a find in another box beats it" {
+  var explorer = explorer_of([(0, 9), (0, 9), (0, 9)])
+  reply(edit explorer, [(0, 9), (0, 9), (0, 9)], found("cheap", [0, 1, 9]))
+  reply(edit explorer, [(1, 9), (1, 9), (0, 8)], found("beaten", [9, 9, 0]))
+  expect explorer.plans() == ["cheap", "beaten"]
+  reply(edit explorer, [(1, 9), (0, 0), (0, 9)], found("better", [5, 0, 0]))
+  expect explorer.plans() == ["cheap", "better"]
+}
+
+test "a problem with no solutions has a complete and empty front" {
+  var explorer = explorer_of([(0, 9), (0, 9)])
+  reply(edit explorer, [(0, 9), (0, 9)], :none_exists)
+  expect explorer.is_complete() and explorer.front().is_empty()
+}
+
+test "with one objective or none, the first solution is the whole front" {
+  (ends, scores): (List<(Int, Int)>, List<Int>) = each(([(0, 9)], [4]), ([], []))
+  var explorer = explorer_of(ends)
+  reply(edit explorer, ends, found("only", scores))
+  expect explorer.is_complete() and explorer.plans() == ["only"]
+}
+
+test "an answer outside the request is rejected, even if it's within the first limits" {
+  var explorer = explorer_of([(0, 99), (0, 9)])
+  reply(edit explorer, [(0, 99), (0, 9)], found("bus", [10, 8]))
+  request = box([(11, 99), (0, 7)])
+  expect explorer.answer(request, found("low", [10, 7])) fails :outside_limits(0, 10, Range {
+    low: 11,
+    high: 99,
+  })
+
+  expect explorer.answer(request, found("high", [11, 8])) fails :outside_limits(1, 8, Range {
+    low: 0,
+    high: 7,
+  })
+
+  expect explorer.answer(request, found("short", [11])) fails :wrong_score_count(2, 1)
+  expect explorer.answer(request, found("long", [11, 7, 0])) fails :wrong_score_count(2, 3)
+  expect explorer.unexplored() == [request] and explorer.plans() == ["bus"]
+}
+
+test "an answer that arrives twice rules out nothing more" {
+  var explorer = explorer_of([(0, 9), (0, 9), (0, 9)])
+  reply(edit explorer, [(0, 9), (0, 9), (0, 9)], found("first", [5, 5, 5]))
+  while explorer.next_request() is some(request) {
+    explorer.answer(request, :none_exists)
+    left = explorer.unexplored()
+    expect explorer.answer(request, :none_exists) fails :not_the_open_request
+    expect explorer.unexplored() == left
+  }
+}
+
+test "a rejection says what was wrong" {
+  expect "{Rejection.not_the_open_request}" == "the answer isn't for the open request"
+  expect "{Rejection.wrong_score_count(1, 3)}" == "expected 1 score, but got 3"
+  expect "{Rejection.outside_limits(1, 8, Range { low: 0, high: 7 })}"
+    == "objective 1 is 8, which is outside 0..=7"
+}
