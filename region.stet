@@ -77,6 +77,60 @@ pub fn Region.parts_after(self, scores: [Int]) -> List<Region> {
   parts
 }
 
+// Returns the same points in fewer boxes, by joining those that share a whole face. Each box costs
+// the solver at least one request, and cuts leave many thin ones side by side.
+pub fn joined(regions: [Region]) -> List<Region> {
+  var done = List<Region>()
+  for region in regions { add_joined(edit done, region) }
+  done
+}
+
+fn add_joined(edit regions: List<Region>, take region: Region) {
+  var grown = take region, at = 0
+  while at < regions.size {
+    if grown.joined_with(regions[at]) is some(both) {
+      grown = both
+      _ = regions.swap_remove(at)
+      at = 0  // The larger box may share a face with one that was passed over.
+    } else {
+      at += 1
+    }
+  }
+
+  regions.push(grown)
+}
+
+// Returns the box that the two make up, if they share a whole face.
+fn Region.joined_with(self, other: Region) -> Region? {
+  objective = try @only_difference(other)
+  both = try @ranges[objective].joined_with(other.ranges[objective])
+  @with_range(objective, both)
+}
+
+// Returns the objective whose range differs, if there's exactly one.
+fn Region.only_difference(self, other: Region) -> Size? {
+  if @ranges.size != other.ranges.size { return none }
+  for objective, range in @ranges {
+    if range != other.ranges[objective] {
+      return if @ranges[objective + 1..] == other.ranges[objective + 1..] {
+        objective
+      } else {
+        none
+      }
+    }
+  }
+
+  none
+}
+
+// Returns the range that the two make up, if one starts just after the other ends.
+fn Range.joined_with(self, other: Range) -> Range? {
+  is_just_before = @high < other.low and @high + 1 == other.low
+  is_just_after = other.high < @low and other.high + 1 == @low
+  if not (is_just_before or is_just_after) { return none }
+  Range { low: min(@low, other.low), high: max(@high, other.high) }
+}
+
 fn Region.with_range(self, objective: Size, range: Range) -> Region {
   require objective < @ranges.size
 

@@ -46,3 +46,32 @@ test "cuts work at the ends of the integers" {
   expect line.parts_unbeaten_by([most]) == [box([(least, most - 1)])]
   expect line.parts_after([least]) == [box([(least + 1, most)])]
 }
+
+test "boxes are joined for as long as any two share a whole face" {
+  quarters = [
+    box([(0, 4), (0, 4)]),
+    box([(5, 9), (5, 9)]),
+    box([(5, 9), (0, 4)]),
+    box([(0, 4), (5, 9)]),
+  ]
+  expect joined(quarters) == [box([(0, 9), (0, 9)])]
+}
+
+test "boxes that have a gap, overlap or share part of a face aren't joined" {
+  other = each(box([(6, 9), (0, 4)]), box([(4, 9), (0, 4)]), box([(5, 9), (0, 3)]))
+  expect joined([box([(0, 4), (0, 4)]), other]).size == 2
+}
+
+test "the ends of the integers don't touch" {
+  (least, most) = (Int.min_value(), Int.max_value())
+  expect joined([box([(1, most)]), box([(least, -1)])]).size == 2
+  expect joined([box([(0, most)]), box([(least, -1)])]) == [box([(least, most)])]
+}
+
+test "joining keeps each point as often as it was there" (
+  cells: List<SmallPoint>,
+  small: SmallBox,
+) {
+  regions = cells.map(cell => box(cell.list().map(score => (score, score)))) + [small.region()]
+  expect points_of_all(joined(regions)) == points_of_all(regions)
+}

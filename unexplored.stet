@@ -1,7 +1,7 @@
 // The space that no answer has ruled out yet, as boxes that don't overlap.
 
 import big
-import ./region { Region }
+import ./region { Region, joined }
 
 type Entry { region: Region, volume: big.Integer }
 
@@ -45,7 +45,7 @@ pub fn Unexplored.remove_beaten_by(edit self, scores: [Int]) {
   }
 
   @entries.retain(entry => not entry.region.is_reached_by(scores))
-  insert_all(edit @entries, parts)
+  insert_all(edit @entries, joined(parts))
 }
 
 fn entry_for(take region: Region) -> Entry { Entry { volume: region.volume(), region } }

@@ -38,3 +38,10 @@ test "of two huge boxes that differ by one point, the larger comes first" {
     expect space.largest()?.volume().to_int() == huge + 1
   }
 }
+
+test "the parts that a cut leaves side by side become one box" {
+  var space = Unexplored.new(box([(0, 9), (0, 4)]))
+  insert_all(edit space.entries, [box([(0, 9), (5, 9)])])
+  space.remove_beaten_by([3, 0])
+  expect space.largest_first() == [box([(0, 2), (0, 9)])]
+}
