@@ -40,6 +40,13 @@ pub fn Region.is_reached_by(self, scores: [Int]) -> Bool {
   every i, range in @ranges { scores[i] <= range.high }
 }
 
+// Whether any of the region's points matches or beats these scores.
+pub fn Region.reaches(self, scores: [Int]) -> Bool {
+  require scores.size == @ranges.size
+
+  every i, range in @ranges { range.low <= scores[i] }
+}
+
 // Cuts away the points that these scores match or beat, and returns the rest as separate boxes.
 // Each box has the points that are better on one objective, and on none of those before it.
 pub fn Region.parts_unbeaten_by(self, scores: [Int]) -> List<Region> {

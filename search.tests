@@ -38,6 +38,11 @@ fn check_search(limits: Region, feasible: [List<Int>]) {
     expect points_of_all(explorer.unexplored()) == unknown
     expect explorer.front().map(solution => solution.scores) == plain_front(seen)
     expect explorer.front().all(solution => feasible[solution.plan] == solution.scores)
+
+    confirmed = explorer.confirmed_front().map(solution => solution.scores)
+    expect confirmed
+      == plain_front(seen).filter(scores => not unknown.any(point => is_no_worse(point, scores)))
+    expect confirmed.all(scores => true_front.has(scores))
   }
 
   expect explorer.is_complete() and unknown.is_empty()

@@ -70,6 +70,11 @@ pub fn Explorer.answer(edit self, request: Region, take answer: Answer<Plan>) fa
 // is complete, a later find may still beat some of them.
 pub fn Explorer.front(self) -> [Solution<Plan>] { @found.solutions }
 
+// Returns the part of the front that no later find can beat, for a caller who stops early.
+pub fn Explorer.confirmed_front<Plan: Owned + Copy>(self) -> List<Solution<Plan>> {
+  @front().filter(solution => not @space.reaches(solution.scores))
+}
+
 // Returns the boxes where other compromises might still hide, largest first. They don't overlap.
 pub fn Explorer.unexplored(self) -> List<Region> { @space.largest_first() }
 

@@ -29,6 +29,7 @@ test "a solution leaves the front when a find in another box beats it" {
   reply(edit explorer, [(0, 9), (0, 9), (0, 9)], found("cheap", [0, 1, 9]))
   reply(edit explorer, [(1, 9), (1, 9), (0, 8)], found("beaten", [9, 9, 0]))
   expect explorer.plans() == ["cheap", "beaten"]
+  expect explorer.confirmed_front().map(solution => solution.plan) == ["cheap"]
   reply(edit explorer, [(1, 9), (0, 0), (0, 9)], found("better", [5, 0, 0]))
   expect explorer.plans() == ["cheap", "better"]
 }

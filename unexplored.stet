@@ -21,6 +21,13 @@ pub fn Unexplored.largest_first(self) -> List<Region> {
   regions
 }
 
+// Whether any unexplored point matches or beats these scores.
+pub fn Unexplored.reaches(self, scores: [Int]) -> Bool {
+  require scores.size == @objective_count
+
+  @entries.any(entry => entry.region.reaches(scores))
+}
+
 pub fn Unexplored.remove_largest(edit self) {
   require @largest() is not none
 
