@@ -10,12 +10,12 @@ pub fn Front.new() -> Front<Plan> { Front { solutions: [] } }
 
 // Adds a solution that none of the others matches or beats, and drops those that it beats.
 pub fn Front.add(edit self, take solution: Solution<Plan>) {
-  @solutions.retain(other => not matches_or_beats(solution.scores, other.scores))
+  @solutions.retain(other => not is_as_good(solution.scores, other.scores))
   at = @solutions.partition_point(other => other.scores < solution.scores)
   @solutions.insert(at, solution)
 }
 
 // Whether `scores` is at least as good as `other` on every objective.
-fn matches_or_beats(scores: [Int], other: [Int]) -> Bool {
+fn is_as_good(scores: [Int], other: [Int]) -> Bool {
   scores.size == other.size and every i, score in scores { score <= other[i] }
 }

@@ -1,6 +1,7 @@
 // Boxes in the space of scores. A point in that space is a list with one score for each objective.
 
 import big
+import ./points { comes_after, matches_or_beats, ties_before }
 
 // The scores that one objective may have. Both ends are included.
 pub data Range { low: Int, high: Int } where low <= high
@@ -20,13 +21,19 @@ pub fn Range.contains(self, score: Int) -> Bool { @low <= score <= @high }
 
 // Whether there's one score for each objective, and each is within its range.
 pub fn Region.contains(self, scores: [Int]) -> Bool {
+  claim result == @holds(scores)
+
   scores.size == @ranges.size and every i, range in @ranges { range.contains(scores[i]) }
 }
 
 // The number of points in the region. Three ranges of a few million each already overflow an Int.
 pub fn Region.volume(self) -> big.Integer {
+  claim result.value() == @point_count()
+
   var volume = big.Integer.from_int(1)
-  for range in @ranges {
+  for at, range in @ranges {
+    invariant volume.value() == combinations(@ranges[..at])
+
     volume = volume.mul(big.Integer.from_i128(i128(range.high) - i128(range.low) + 1))
   }
 
@@ -36,6 +43,9 @@ pub fn Region.volume(self) -> big.Integer {
 // Whether these scores match or beat any of the region's points.
 pub fn Region.is_reached_by(self, scores: [Int]) -> Bool {
   require scores.size == @ranges.size
+  claim if not result {
+    every point: List<Int> { not (@holds(point) and matches_or_beats(scores, point)) }
+  }
 
   every i, range in @ranges { scores[i] <= range.high }
 }
@@ -43,6 +53,9 @@ pub fn Region.is_reached_by(self, scores: [Int]) -> Bool {
 // Whether any of the region's points matches or beats these scores.
 pub fn Region.reaches(self, scores: [Int]) -> Bool {
   require scores.size == @ranges.size
+  claim if not result {
+    every point: List<Int> { not (@holds(point) and matches_or_beats(point, scores)) }
+  }
 
   every i, range in @ranges { range.low <= scores[i] }
 }
@@ -51,10 +64,25 @@ pub fn Region.reaches(self, scores: [Int]) -> Bool {
 // Each box has the points that are better on one objective, and on none of those before it.
 pub fn Region.parts_unbeaten_by(self, scores: [Int]) -> List<Region> {
   require scores.size == @ranges.size
+  claim every part in result { part.ranges.size == @ranges.size }
+  claim every point: List<Int> {
+    times_held(result, point) == Int(@holds(point) and not matches_or_beats(scores, point))
+  }
 
   if not @is_reached_by(scores) { return [self] }
   var parts = List<Region>(), rest = self
   for objective, score in scores {
+    invariant rest.ranges.size == @ranges.size
+    invariant every part in parts { part.ranges.size == @ranges.size }
+    invariant every i, kept in rest.ranges {
+      kept.high == @ranges[i].high
+        and kept.low == if i < objective { max(@ranges[i].low, scores[i]) } else { @ranges[i].low }
+    }
+
+    invariant every point: List<Int> {
+      times_held(parts, point) == Int(@holds(point) and not rest.holds(point))
+    }
+
     range = @ranges[objective]
     if range.low < score {
       parts.push(rest.with_range(objective, Range { low: range.low, high: score - 1 }))
@@ -69,10 +97,30 @@ pub fn Region.parts_unbeaten_by(self, scores: [Int]) -> List<Region> {
 // compared in order. Each box has the points that are worse on one objective, and tie on all of
 // those before it.
 pub fn Region.parts_after(self, scores: [Int]) -> List<Region> {
-  require @contains(scores)
+  proved require @holds(scores)
+  claim every part in result { part.ranges.size == @ranges.size }
+  claim every point: List<Int> {
+    times_held(result, point) == Int(@holds(point) and comes_after(point, scores))
+  }
 
   var parts = List<Region>(), rest = self
   for objective, score in scores {
+    invariant rest.ranges.size == @ranges.size
+    invariant every part in parts { part.ranges.size == @ranges.size }
+    invariant every i, kept in rest.ranges {
+      if i < objective {
+        kept.low == scores[i] and kept.high == scores[i]
+      } else {
+        kept == @ranges[i]
+      }
+    }
+
+    invariant every point: List<Int> {
+      times_held(parts, point) == Int(
+        @holds(point) and comes_after(point, scores) and not ties_before(point, scores, objective)
+      )
+    }
+
     range = @ranges[objective]
     if score < range.high {
       parts.push(rest.with_range(objective, Range { low: score + 1, high: range.high }))
@@ -87,14 +135,46 @@ pub fn Region.parts_after(self, scores: [Int]) -> List<Region> {
 // Returns the same points in fewer boxes, by joining those that share a whole face. Each box costs
 // the solver at least one request, and cuts leave many thin ones side by side.
 pub fn joined(regions: [Region]) -> List<Region> {
+  claim every part in result {
+    any region in regions { part.ranges.size == region.ranges.size }
+  }
+
+  claim every point: List<Int> { times_held(result, point) == times_held(regions, point) }
+
   var done = List<Region>()
-  for region in regions { add_joined(edit done, region) }
+  for at, region in regions {
+    invariant every part in done {
+      any given in regions { part.ranges.size == given.ranges.size }
+    }
+
+    invariant every point: List<Int> { times_held(done, point) == times_held(regions[..at], point) }
+
+    add_joined(edit done, region)
+  }
+
   done
 }
 
 fn add_joined(edit regions: List<Region>, take region: Region) {
+  claim every part in regions {
+    part.ranges.size == (old region).ranges.size or (old regions).has(part)
+  }
+
+  claim every point: List<Int> {
+    times_held(regions, point) == times_held(old regions, point) + Int((old region).holds(point))
+  }
+
   var grown = take region, at = 0
   while at < regions.size {
+    invariant grown.ranges.size == (old region).ranges.size
+    invariant every part in regions { (old regions).has(part) }
+    invariant every point: List<Int> {
+      times_held(regions, point) + Int(grown.holds(point))
+        == times_held(old regions, point) + Int((old region).holds(point))
+    }
+
+    decreases (regions.size, regions.size - at)
+
     if grown.joined_with(regions[at]) is some(both) {
       grown = both
       _ = regions.swap_remove(at)
@@ -109,6 +189,12 @@ fn add_joined(edit regions: List<Region>, take region: Region) {
 
 // Returns the box that the two make up, if they share a whole face.
 fn Region.joined_with(self, other: Region) -> Region? {
+  claim if result is some(joint) {
+    joint.ranges.size == @ranges.size and every point: List<Int> {
+      Int(joint.holds(point)) == Int(@holds(point)) + Int(other.holds(point))
+    }
+  }
+
   objective = try @only_difference(other)
   both = try @ranges[objective].joined_with(other.ranges[objective])
   @with_range(objective, both)
@@ -116,6 +202,11 @@ fn Region.joined_with(self, other: Region) -> Region? {
 
 // Returns the objective whose range differs, if there's exactly one.
 fn Region.only_difference(self, other: Region) -> Size? {
+  claim if result is some(odd) {
+    odd < @ranges.size == other.ranges.size
+      and every i in 0..@ranges.size { i == odd or @ranges[i] == other.ranges[i] }
+  }
+
   if @ranges.size != other.ranges.size { return none }
   for objective, range in @ranges {
     if range != other.ranges[objective] {
@@ -144,4 +235,24 @@ fn Region.with_range(self, objective: Size, range: Range) -> Region {
   var changed = self
   changed.ranges[objective] = range
   changed
+}
+
+// The claims are written in terms of these definitions, which are never compiled.
+
+pub spec fn Region.holds(self, point: [Int]) -> Bool {
+  point.size == @ranges.size
+    and every i in 0..point.size { @ranges[i].low <= point[i] <= @ranges[i].high }
+}
+
+// Counting the boxes that hold a point says at once that none is lost and that no two overlap.
+pub spec fn times_held(regions: [Region], point: [Int]) -> Int {
+  regions.count(region => region.holds(point))
+}
+
+pub spec fn Region.point_count(self) -> Int { combinations(@ranges) }
+
+// The number of ways to choose one score from each range.
+spec fn combinations(ranges: [Range]) -> Int {
+  last = ranges.last() else return 1
+  combinations(ranges[..ranges.size - 1]) * (last.high - last.low + 1)
 }

@@ -1,0 +1,19 @@
+// The terms in which the package's claims compare two points. None of this is compiled.
+
+// Whether `point` is at least as good as `other` on every objective.
+pub spec fn matches_or_beats(point: [Int], other: [Int]) -> Bool {
+  point.size == other.size and every i in 0..point.size { point[i] <= other[i] }
+}
+
+// Whether `point` is worse than `other` on the first objective where they differ.
+pub spec fn comes_after(point: [Int], other: [Int]) -> Bool {
+  point.size == other.size and any first in 0..point.size {
+    ties_before(point, other, first) and point[first] > other[first]
+  }
+}
+
+pub spec fn ties_before(point: [Int], other: [Int], objective: Int) -> Bool {
+  objective <= point.size
+    and objective <= other.size
+    and every i in 0..objective { point[i] == other[i] }
+}
