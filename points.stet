@@ -17,3 +17,9 @@ pub spec fn ties_before(point: [Int], other: [Int], objective: Int) -> Bool {
     and objective <= other.size
     and every i in 0..objective { point[i] == other[i] }
 }
+
+// Of two different points, exactly one comes after the other.
+pub proof fn are_ordered(point: [Int], other: [Int]) {
+  require point.size == other.size
+  claim comes_after(point, other) == (not comes_after(other, point) and point != other)
+}
