@@ -7,6 +7,9 @@
 
 pub module
 
+// A panic would lose a search that may have taken the solver hours.
+must only panic explicitly
+
 import ./front as fronts { Front }
 import ./points { are_ordered, comes_after, matches_or_beats }
 import ./region

@@ -1,0 +1,95 @@
+// Laws about whole searches. This file is only here for its proofs, and users can't import it.
+
+import ./points { comes_after, matches_or_beats }
+import ./tradeoff { Answer, Explorer, Range, Region, shows_empty }
+
+// Any answer to any request, so that a list of these also has the ones that get rejected.
+pub data Reply { request: Region, answer: Answer<Text> }
+
+// A region shown to be empty is never asked about again, not even one point of it.
+pub fn request_after(edit explorer: Explorer<Text>, first: Reply, later: [Reply]) -> Region? {
+  claim if succeeds and result is some(request) {
+    every point: List<Int> {
+      not (request.holds(point) and shows_empty(first.answer, first.request, point))
+    }
+  }
+
+  explorer.answer(first.request, first.answer)
+  for reply in later {
+    invariant every point: List<Int> {
+      not (explorer.is_unexplored(point) and shows_empty(first.answer, first.request, point))
+    }
+
+    explorer.answer(reply.request, reply.answer) catch _ { continue }
+  }
+
+  explorer.next_request()
+}
+
+// What a search reports, wherever it stops, if the solver is right about the `feasible` scores.
+pub fn search(limits: Region, feasible: [List<Int>], replies: [Reply]) -> Explorer<Text> {
+  proved require every reply in replies { is_right(reply, feasible) }
+
+  // Only real solutions within the limits are reported.
+  claim every solution in result.front() {
+    feasible.has(solution.scores) and limits.holds(solution.scores)
+  }
+
+  // No compromise is lost.
+  claim every scores in feasible {
+    if limits.holds(scores) {
+      (any solution in result.front() { matches_or_beats(solution.scores, scores) })
+        or any region in result.unexplored() { region.holds(scores) }
+    }
+  }
+
+  // A confirmed solution is unbeaten even by those that haven't been found.
+  claim every solution in result.confirmed_front() {
+    is_unbeaten(solution.scores, limits, feasible)
+  }
+
+  // A complete front has exactly the unbeaten scores.
+  claim if result.is_complete() {
+    every scores in feasible {
+      (any solution in result.front() { solution.scores == scores })
+        == (limits.holds(scores) and is_unbeaten(scores, limits, feasible))
+    }
+  }
+
+  var explorer = Explorer<Text>.new(limits.ranges)
+  for reply in replies {
+    invariant every point: List<Int> {
+      if explorer.is_unexplored(point) { limits.holds(point) }
+    }
+
+    invariant every solution in explorer.front() {
+      feasible.has(solution.scores) and limits.holds(solution.scores)
+    }
+
+    invariant every scores in feasible {
+      if limits.holds(scores) { explorer.covers(scores) or explorer.is_unexplored(scores) }
+    }
+
+    explorer.answer(reply.request, reply.answer) catch _ { continue }
+  }
+
+  explorer
+}
+
+// The solver's side of the bargain: it returns the least solution within the request, comparing the
+// objectives in order, and says that none exists only if that's so.
+spec fn is_right(reply: Reply, feasible: [List<Int>]) -> Bool {
+  match reply.answer {
+    :found(solution) => feasible.has(solution.scores) and every other in feasible {
+      not (reply.request.holds(other) and comes_after(solution.scores, other))
+    }
+    :none_exists => every other in feasible { not reply.request.holds(other) }
+  }
+}
+
+// Whether no solution within the limits is as good on every objective and better on one.
+spec fn is_unbeaten(scores: [Int], limits: Region, feasible: [List<Int>]) -> Bool {
+  every other in feasible {
+    if limits.holds(other) and matches_or_beats(other, scores) { other == scores }
+  }
+}
