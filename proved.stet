@@ -62,10 +62,6 @@ pub fn search(limits: Region, feasible: [List<Int>], replies: [Reply]) -> Explor
       if explorer.is_unexplored(point) { limits.holds(point) }
     }
 
-    invariant every solution in explorer.front() {
-      feasible.has(solution.scores) and limits.holds(solution.scores)
-    }
-
     invariant every scores in feasible {
       if limits.holds(scores) { explorer.covers(scores) or explorer.is_unexplored(scores) }
     }

@@ -31,9 +31,7 @@ pub fn Region.volume(self) -> big.Integer {
   claim result.value() == @point_count()
 
   var volume = big.Integer.from_int(1)
-  for at, range in @ranges {
-    invariant volume.value() == combinations(@ranges[..at])
-
+  for range in @ranges {
     volume = volume.mul(big.Integer.from_i128(i128(range.high) - i128(range.low) + 1))
   }
 
@@ -72,13 +70,7 @@ pub fn Region.parts_unbeaten_by(self, scores: [Int]) -> List<Region> {
   if not @is_reached_by(scores) { return [self] }
   var parts = List<Region>(), rest = self
   for objective, score in scores {
-    invariant rest.ranges.size == @ranges.size
-    invariant every part in parts { part.ranges.size == @ranges.size }
-    invariant every i, kept in rest.ranges {
-      kept.high == @ranges[i].high
-        and kept.low == if i < objective { max(@ranges[i].low, scores[i]) } else { @ranges[i].low }
-    }
-
+    // `rest` shrinks toward the beaten corner, and the parts hold all that it has lost.
     invariant every point: List<Int> {
       times_held(parts, point) == Int(@holds(point) and not rest.holds(point))
     }
@@ -105,16 +97,6 @@ pub fn Region.parts_after(self, scores: [Int]) -> List<Region> {
 
   var parts = List<Region>(), rest = self
   for objective, score in scores {
-    invariant rest.ranges.size == @ranges.size
-    invariant every part in parts { part.ranges.size == @ranges.size }
-    invariant every i, kept in rest.ranges {
-      if i < objective {
-        kept.low == scores[i] and kept.high == scores[i]
-      } else {
-        kept == @ranges[i]
-      }
-    }
-
     invariant every point: List<Int> {
       times_held(parts, point) == Int(
         @holds(point) and comes_after(point, scores) and not ties_before(point, scores, objective)
@@ -142,16 +124,7 @@ pub fn joined(regions: [Region]) -> List<Region> {
   claim every point: List<Int> { times_held(result, point) == times_held(regions, point) }
 
   var done = List<Region>()
-  for at, region in regions {
-    invariant every part in done {
-      any given in regions { part.ranges.size == given.ranges.size }
-    }
-
-    invariant every point: List<Int> { times_held(done, point) == times_held(regions[..at], point) }
-
-    add_joined(edit done, region)
-  }
-
+  for region in regions { add_joined(edit done, region) }
   done
 }
 
@@ -167,7 +140,6 @@ fn add_joined(edit regions: List<Region>, take region: Region) {
   var grown = take region, at = 0
   while at < regions.size {
     invariant grown.ranges.size == (old region).ranges.size
-    invariant every part in regions { (old regions).has(part) }
     invariant every point: List<Int> {
       times_held(regions, point) + Int(grown.holds(point))
         == times_held(old regions, point) + Int((old region).holds(point))

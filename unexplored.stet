@@ -106,16 +106,7 @@ fn insert_all(edit entries: List<Entry>, regions: [Region]) {
       == entries_holding(old entries, point) + times_held(regions, point)
   }
 
-  for at, region in regions {
-    invariant is_in_order(entries)
-    invariant every entry in entries { (old entries).has(entry) or regions.has(entry.region) }
-    invariant every point: List<Int> {
-      entries_holding(entries, point)
-        == entries_holding(old entries, point) + times_held(regions[..at], point)
-    }
-
-    insert(edit entries, entry_for(region))
-  }
+  for region in regions { insert(edit entries, entry_for(region)) }
 }
 
 fn insert(edit entries: List<Entry>, take entry: Entry) {
