@@ -39,7 +39,7 @@ pub fn Region.volume(self) -> big.Integer {
 }
 
 // Whether these scores match or beat any of the region's points.
-pub fn Region.is_reached_by(self, scores: [Int]) -> Bool {
+internal fn Region.is_reached_by(self, scores: [Int]) -> Bool {
   require scores.size == @ranges.size
   claim if not result {
     every point: List<Int> { not (@holds(point) and matches_or_beats(scores, point)) }
@@ -49,7 +49,7 @@ pub fn Region.is_reached_by(self, scores: [Int]) -> Bool {
 }
 
 // Whether any of the region's points matches or beats these scores.
-pub fn Region.reaches(self, scores: [Int]) -> Bool {
+internal fn Region.reaches(self, scores: [Int]) -> Bool {
   require scores.size == @ranges.size
   claim if not result {
     every point: List<Int> { not (@holds(point) and matches_or_beats(point, scores)) }
@@ -60,7 +60,7 @@ pub fn Region.reaches(self, scores: [Int]) -> Bool {
 
 // Cuts away the points that these scores match or beat, and returns the rest as separate boxes.
 // Each box has the points that are better on one objective, and on none of those before it.
-pub fn Region.parts_unbeaten_by(self, scores: [Int]) -> List<Region> {
+internal fn Region.parts_unbeaten_by(self, scores: [Int]) -> List<Region> {
   require scores.size == @ranges.size
   claim every part in result { part.ranges.size == @ranges.size }
   claim every point: List<Int> {
@@ -88,7 +88,7 @@ pub fn Region.parts_unbeaten_by(self, scores: [Int]) -> List<Region> {
 // Returns, as separate boxes, the points that come after these scores when the objectives are
 // compared in order. Each box has the points that are worse on one objective, and tie on all of
 // those before it.
-pub fn Region.parts_after(self, scores: [Int]) -> List<Region> {
+internal fn Region.parts_after(self, scores: [Int]) -> List<Region> {
   proved require @holds(scores)
   claim every part in result { part.ranges.size == @ranges.size }
   claim every point: List<Int> {
@@ -116,7 +116,7 @@ pub fn Region.parts_after(self, scores: [Int]) -> List<Region> {
 
 // Returns the same points in fewer boxes, by joining those that share a whole face. Each box costs
 // the solver at least one request, and cuts leave many thin ones side by side.
-pub fn joined(regions: [Region]) -> List<Region> {
+internal fn joined(regions: [Region]) -> List<Region> {
   claim every part in result {
     any region in regions { part.ranges.size == region.ranges.size }
   }
