@@ -17,9 +17,10 @@ fn plain_front(feasible: [List<Int>]) -> List<List<Int>> {
 // is known about. A solution's plan is its position in `feasible`.
 fn check_search(limits: Region, feasible: [List<Int>]) {
   var explorer = Explorer<Int>.new(limits.ranges), unknown = points_of(limits)
-  var seen = List<List<Int>>()
+  var seen = List<List<Int>>(), requests = 0
   true_front = plain_front(feasible.filter(scores => unknown.has(scores)))
   while explorer.next_request() is some(request) {
+    requests += 1
     asked = points_of(request)
     expect not explorer.is_complete() and asked.all(point => unknown.has(point))
     expect explorer.unexplored().all(region => points_of(region).size <= asked.size)
@@ -47,6 +48,7 @@ fn check_search(limits: Region, feasible: [List<Int>]) {
 
   expect explorer.is_complete() and unknown.is_empty()
   expect explorer.front().map(solution => solution.scores) == true_front
+  if limits.ranges.size == 2 { expect requests <= true_front.size + 1 }
 }
 
 test "a search finds the front within any limits" (limits: SmallBox, feasible: List<SmallPoint>) {
