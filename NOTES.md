@@ -1,8 +1,8 @@
 # Notes
 
 ## Open questions
-- **Does "unbeaten" hold of an unfinished search?** Boxes have lower limits as well as upper ones, and the largest is asked about first, so the best solution in one box can be beaten by a later find in another. The front is read as "unbeaten by anything found so far", and a beaten solution leaves it.
-- **How strict is "never asked about again"?** It's read strictly: no request shares even one point with space that's known to be empty. That includes the space that a solution shows to be empty by being the least in its box. Overlapping requests with upper limits alone would take fewer solver calls, but would break this reading.
+- **Does "unbeaten" hold of an unfinished search?** Boxes have lower limits as well as upper ones, and the largest is asked about first, so the best solution in one box can be beaten by a later find in another. The front is read as "unbeaten by anything found so far", and a beaten solution leaves it. `confirmed_front` gives the solutions that can no longer be beaten.
+- **How strict is "never asked about again"?** It's read strictly: no request shares even one point with space that's known to be empty. That includes the space that a solution shows to be empty by being the least in its box. Overlapping requests with upper limits alone would take fewer solver calls with three or more objectives, and never find a solution that's later beaten, but would break this reading.
 
 ## Rules that always hold
 1. No reported solution is matched or beaten on every objective by another.
@@ -11,3 +11,9 @@
 4. An answer outside the requested limits is rejected, and changes nothing.
 5. No compromise is lost: anything that the solver could find is either matched or beaten by a reported solution, or is still in a box.
 6. The next request is always for the largest box.
+
+## Other rules
+- The largest box is the one with the most whole-number points, so the units of the objectives and the width of their limits affect the order of the requests, though not the complete front's scores.
+- Of several solutions with the same scores, only the first that's found is reported.
+- The same limits and answers always give the same requests, so a search can be resumed by giving a new explorer the earlier answers.
+- One objective is allowed, and so is none. The first answer then completes the front.

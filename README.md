@@ -1,2 +1,84 @@
 # tradeoff
-Maps the best compromises among several whole-number objectives, by telling your own solver which bounded region to search next.
+A Stet package that maps the best compromises among several whole-number objectives, such as cost, time and risk, using your own solver, which minimizes one thing at a time. It keeps the unexplored space as a set of boxes, and asks the solver about the largest first. Out come the unbeaten compromises (the Pareto front) and the boxes where others might still hide.
+
+## Using it
+Add it to your project with `stet add PATH/TO/THIS/FOLDER team/tradeoff`.
+
+```stet
+import team/tradeoff { Answer, Explorer, Range, Region, Solution }
+
+// Each trip is scored by its cost and its hours.
+const trips: List<Solution<Text>> = [
+  Solution { scores: [30, 9], plan: "bus" },
+  Solution { scores: [80, 6], plan: "car" },
+  Solution { scores: [70, 4], plan: "train" },
+  Solution { scores: [200, 1], plan: "plane" },
+]
+
+// Your solver goes here. Lists compare item by item, so this minimizes the objectives in order.
+fn solve(request: Region) -> Answer<Text> {
+  allowed = trips.filter(trip => request.contains(trip.scores))
+  best = allowed.min_by(trip => trip.scores) else return :none_exists
+  :found(best)
+}
+
+fn main() {
+  var explorer = Explorer<Text>.new([Range { low: 0, high: 500 }, Range { low: 0, high: 24 }])
+  while explorer.next_request() is some(request) { explorer.answer(request, solve(request)) }
+  for trip in explorer.front() { Console.print("{trip.plan}: {trip.scores}") }
+}
+```
+It prints:
+```text
+bus: [30, 9]
+train: [70, 4]
+plane: [200, 1]
+```
+demo/main.stet has three objectives, and shows a search partway through. Build it with `stet build demo/main.stet -o tmp/demo`, and run `tmp/demo`.
+
+| Call | What it does |
+|-|-|
+| `Explorer<Plan>.new(limits)` | Starts a search, with a `Range` for each objective. `Plan` is whatever you want back with each solution's scores. |
+| `next_request()` | Returns the `Region` to search, or none if the front is complete. It stays the same until an answer is accepted. |
+| `answer(request, answer)` | Takes `:found(solution)` or `:none_exists`. It fails with a `Rejection` if the request isn't the open one, the number of scores is wrong, or a score is outside the request. |
+| `front()` | Returns the solutions that nothing found so far beats, in order of their scores. |
+| `confirmed_front()` | Returns those of them that no later find can beat either. |
+| `unexplored()` | Returns the boxes that remain, largest first. A box's `volume()` is its number of points. |
+| `is_complete()` | Says whether no box remains. |
+
+You can stop after any answer, and read what's known so far.
+
+## What your solver has to do
+- Keep each objective `i` between `request.ranges[i].low` and `request.ranges[i].high`. Both ends are included, and the lower one matters too.
+- Minimize the first objective, hold it at that value, minimize the second, and so on. To maximize something, negate it.
+- Answer only when it's sure. The package can't tell that a solution isn't the least, or that `:none_exists` was really a timeout, and either can lose compromises. If the solver gives up, don't answer, and the request stays open.
+
+## What it costs
+Two objectives take at most one request for each compromise, and one more. With more objectives, the requests grow quickly, and some of them find solutions that are later beaten. These figures are from bench/main.stet, and leave out the solver's time.
+
+| Objectives | Compromises | Requests | Time in the package |
+|-:|-:|-:|-:|
+| 2 | 10,000 | 10,001 | 0.06 s |
+| 3 | 10,000 | 38,901 | 4 s |
+| 4 | 1,000 | 20,209 | 0.6 s |
+| 5 | 300 | 35,562 | 2 s |
+| 6 | 100 | 36,859 | 3 s |
+
+## What's proved
+Whatever the solver answers:
+- No reported solution is matched or beaten on every objective by another reported one, and each is reported just as it was given.
+- No request has even one point that an earlier answer showed to be empty.
+- The front is called complete exactly when no box remains.
+- An answer is accepted exactly when it's for the open request and within its limits. A rejected one changes nothing.
+- The boxes never overlap, and hold exactly the points that no answer has ruled out. No box is larger than the one that's requested.
+
+If the solver's answers are right (proved.stet):
+- Wherever you stop, each solution within the limits is either matched or beaten by a reported one, or is in one of the boxes.
+- No solution within the limits beats a confirmed one.
+- A complete front has exactly the unbeaten scores within the limits.
+
+The proofs cover any number of objectives and any scores, and are checked for plans of type Int and Text.
+
+These are only tested: that a search ends, how many requests it takes, the order of `front()` and `unexplored()`, that `confirmed_front()` leaves out no more than it must before the end, and which reason a rejection gives. The tests compare whole searches with a plain model, for up to five objectives.
+
+A `Range` whose `low` is above its `high` is a caller's mistake, which is checked at run time and panics where the range is built.
