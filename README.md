@@ -58,9 +58,9 @@ Two objectives take at most one request for each compromise, and one more. With 
 
 | Objectives | Compromises | Requests | Time in the package |
 |-:|-:|-:|-:|
-| 2 | 10,000 | 10,001 | 0.06 s |
-| 3 | 10,000 | 38,901 | 4 s |
-| 4 | 1,000 | 20,209 | 0.6 s |
+| 2 | 10,000 | 10,001 | 0.1 s |
+| 3 | 10,000 | 38,901 | 5 s |
+| 4 | 1,000 | 20,209 | 0.7 s |
 | 5 | 300 | 35,562 | 2 s |
 | 6 | 100 | 36,859 | 3 s |
 
