@@ -24,6 +24,8 @@ fn check_search(limits: Region, feasible: [List<Int>]) {
     asked = points_of(request)
     expect not explorer.is_complete() and asked.all(point => unknown.has(point))
     expect explorer.unexplored().all(region => points_of(region).size <= asked.size)
+    expect explorer.unexplored().first() == request
+    expect explorer.unexplored().map(region => -points_of(region).size).is_sorted()
 
     if asked.first_where(point => feasible.has(point)) is some(least) {
       plan = feasible.find(least) else panic("it's feasible")

@@ -62,6 +62,7 @@ pub fn Explorer.new(limits: [Range]) -> Explorer<Plan> {
 // the first objective within that region, break ties by the second, and so on. The request stays
 // the same until an answer to it is accepted.
 pub fn Explorer.next_request(self) -> Region? {
+  claim result == @unexplored().first()
   claim (result is none) == @unexplored().is_empty()
   claim if result is some(request) {
     @unexplored().has(request)
@@ -166,6 +167,10 @@ pub fn Explorer.confirmed_front<Plan: Owned + Copy>(self) -> List<Solution<Plan>
 pub fn Explorer.unexplored(self) -> List<Region> {
   claim every point: List<Int> {
     region.times_held(result, point) == Int(@is_unexplored(point))
+  }
+
+  claim every j in 0..result.size {
+    every i in 0..j { result[i].point_count() >= result[j].point_count() }
   }
 
   @space.largest_first()

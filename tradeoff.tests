@@ -34,6 +34,13 @@ test "a solution leaves the front when a find in another box beats it" {
   expect explorer.plans() == ["cheap", "better"]
 }
 
+test "the boxes that remain are listed largest first" {
+  var explorer = explorer_of([(0, 9), (0, 9), (0, 9)])
+  reply(edit explorer, [(0, 9), (0, 9), (0, 9)], found("first", [2, 3, 4]))
+  expect explorer.unexplored()
+    == [box([(3, 9), (0, 2), (0, 9)]), box([(3, 9), (3, 9), (0, 3)]), box([(2, 2), (4, 9), (0, 3)])]
+}
+
 test "a problem with no solutions has a complete and empty front" {
   var explorer = explorer_of([(0, 9), (0, 9)])
   reply(edit explorer, [(0, 9), (0, 9)], :none_exists)
