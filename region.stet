@@ -9,6 +9,8 @@ pub data Range { low: Int, high: Int } where low <= high
 // A box, with one range for each objective. It always holds at least one point.
 pub data Region { ranges: List<Range> }
 
+claim every region: Region { region.holds(region.lowest_corner()) }
+
 pub Range is Shown {
   fn text(self) -> Text { "{@low}..={@high}" }
 }
@@ -215,6 +217,8 @@ pub spec fn Region.holds(self, point: [Int]) -> Bool {
   point.size == @ranges.size
     and every i in 0..point.size { @ranges[i].low <= point[i] <= @ranges[i].high }
 }
+
+pub spec fn Region.lowest_corner(self) -> [Int] { @ranges.map(range => range.low) }
 
 // Counting the boxes that hold a point says at once that none is lost and that no two overlap.
 pub spec fn times_held(regions: [Region], point: [Int]) -> Int {

@@ -1,3 +1,5 @@
+import sim
+import tasks
 import ./helpers { box }
 
 fn found(plan: Str, scores: [Int]) -> Answer<Text> { :found(Solution { scores, plan }) }
@@ -6,6 +8,12 @@ fn explorer_of(ends: [(Int, Int)]) -> Explorer<Text> { Explorer.new(box(ends).ra
 
 fn Explorer.plans<Plan: Owned + Copy>(self) -> List<Plan> {
   @front().map(solution => solution.plan)
+}
+
+fn with_low(range: Range, low: Int) -> Range {
+  var changed = range
+  changed.low = low
+  changed
 }
 
 // Answers a request, which has to be for these limits.
@@ -39,6 +47,21 @@ test "the boxes that remain are listed largest first" {
   reply(edit explorer, [(0, 9), (0, 9), (0, 9)], found("first", [2, 3, 4]))
   expect explorer.unexplored()
     == [box([(3, 9), (0, 2), (0, 9)]), box([(3, 9), (3, 9), (0, 3)]), box([(2, 2), (4, 9), (0, 3)])]
+}
+
+test "limits that are given backwards panic" {
+  (low, high) = each((1, 0), (9, -9), (Int.max_value(), Int.min_value()))
+  sim.allow_panics(1)
+  expect tasks.isolated(() => Range { low, high }) fails tasks.StopReport { reason: :panic, .. }
+}
+
+test "a range can't be turned backwards after it's built" {
+  sim.allow_panics(1)
+  expect tasks.isolated(() => with_low(Range { low: 0, high: 9 }, 9)) == Range { low: 9, high: 9 }
+  expect tasks.isolated(() => with_low(Range { low: 0, high: 9 }, 10)) fails tasks.StopReport {
+    reason: :panic,
+    ..,
+  }
 }
 
 test "a problem with no solutions has a complete and empty front" {
