@@ -1,0 +1,103 @@
+// Users resume a search by giving a new explorer the answers that they saved, so the order of the
+// requests is part of the interface. It depends on how boxes are cut and joined, and on how ties in
+// size are broken. If one of these tests fails, the change would reject answers that users have
+// saved, so don't just record the new order.
+
+import codec
+import random
+import sha256
+import ./helpers { box, points_of }
+import ./tradeoff { Answer, Explorer, Region, Solution }
+
+data Reply { request: Region, answer: Answer<Text> }
+
+fn found(ends: [(Int, Int)], scores: [Int]) -> Reply {
+  Reply { request: box(ends), answer: :found(Solution { scores, plan: "{scores}" }) }
+}
+
+fn none_exists(ends: [(Int, Int)]) -> Reply { Reply { request: box(ends), answer: :none_exists } }
+
+fn replay(limits: Region, replies: [Reply]) -> Explorer<Text> {
+  var explorer = Explorer<Text>.new(limits.ranges)
+  for reply in replies { explorer.answer(reply.request, reply.answer) }
+  explorer
+}
+
+// Answers the remaining requests. `feasible` has to be in order.
+fn finish(edit explorer: Explorer<Text>, feasible: [List<Int>]) -> List<Reply> {
+  var replies = List<Reply>()
+  while explorer.next_request() is some(request) {
+    answer: Answer<Text> = match feasible.first_where(scores => request.contains(scores)) {
+      some(scores) => :found(Solution { scores, plan: "{scores}" })
+      none => :none_exists
+    }
+
+    explorer.answer(request, answer)
+    replies.push(Reply { request, answer })
+  }
+
+  replies
+}
+
+// Leaving out the points with a low total makes the objectives conflict, so the search is long.
+fn conflicting_points(limits: Region, seed: Int) -> List<List<Int>> {
+  var rng = random.new(seed), feasible = List<List<Int>>()
+  highest_total = limits.ranges.sum(range => range.high)
+  for point in points_of(limits) {
+    if 2 * point.sum() >= highest_total and rng.below(4) == 0 { feasible.push(point) }
+  }
+
+  feasible
+}
+
+// Returns the number of requests in ten searches, and a hash of their limits in order.
+fn fingerprint(objectives: Size, highest: Int) -> (Int, Text) {
+  limits = box(List.filled(objectives, (0, highest)))
+  var count = 0, hash = sha256.Sha256.new()
+  for seed in 0..10 {
+    var explorer = Explorer<Text>.new(limits.ranges)
+    for reply in finish(edit explorer, conflicting_points(limits, seed)) {
+      count += 1
+      for range in reply.request.ranges { hash.add("{range.low} {range.high} ") }
+    }
+  }
+
+  (count, codec.hex(hash.digest()[..8]))
+}
+
+test "a saved search is accepted, though two of its boxes were equally large" {
+  saved = [
+    found([(0, 2), (0, 2), (0, 2)], [0, 1, 2]),
+    found([(1, 2), (1, 2), (0, 1)], [1, 1, 1]),
+    found([(1, 2), (0, 0), (0, 2)], [2, 0, 2]),
+    // The next two boxes have two points each.
+    found([(2, 2), (1, 2), (0, 0)], [2, 2, 0]),
+    found([(0, 0), (2, 2), (0, 1)], [0, 2, 1]),
+    none_exists([(1, 1), (2, 2), (0, 0)]),
+  ]
+  explorer = replay(box([(0, 2), (0, 2), (0, 2)]), saved)
+  expect explorer.is_complete()
+  expect explorer.front().map(solution => solution.scores)
+    == [[0, 1, 2], [0, 2, 1], [1, 1, 1], [2, 0, 2], [2, 2, 0]]
+}
+
+// Some changes to the order only show in searches that are too long to write out.
+test fingerprint {
+  2, 30 => (141, "6f483e0e4f2e7ad7")
+  3, 9  => (446, "c093b83d2313c820")
+  4, 4  => (538, "dd6cbcb06c5bca63")
+  5, 3  => (968, "5ed6ad08a5197d65")
+  6, 2  => (946, "7722d8b625f22696")
+}
+
+test "a search that's resumed after any answer goes on as it would have" {
+  limits = box(List.filled(4, (0, 3)))
+  feasible = conflicting_points(limits, each(0..3))
+  var whole = Explorer<Text>.new(limits.ranges)
+  replies = finish(edit whole, feasible)
+  for saved in 0..=replies.size {
+    var resumed = replay(limits, replies[..saved])
+    expect finish(edit resumed, feasible) == replies[saved..]
+    expect resumed.front() == whole.front()
+  }
+}
