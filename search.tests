@@ -1,8 +1,8 @@
-// Whole searches, with a solver that tries every solution, compared with a plain model.
+// Whole searches, with solvers that are right and solvers that aren't, compared with a plain model.
 
 import random
 import ./helpers { SmallBox, SmallPoint, box, is_no_worse, points_of, points_of_all }
-import ./tradeoff { Explorer, Region, Solution }
+import ./tradeoff { Answer, Explorer, Region, Solution }
 
 // The front by its definition.
 fn plain_front(feasible: [List<Int>]) -> List<List<Int>> {
@@ -13,43 +13,65 @@ fn plain_front(feasible: [List<Int>]) -> List<List<Int>> {
   front
 }
 
-// Runs a search, and checks it after every answer. The model is a list of the points that nothing
-// is known about. A solution's plan is its position in `feasible`.
-fn check_search(limits: Region, feasible: [List<Int>]) {
-  var explorer = Explorer<Int>.new(limits.ranges), unknown = points_of(limits)
-  var seen = List<List<Int>>(), requests = 0
-  true_front = plain_front(feasible.filter(scores => unknown.has(scores)))
-  while explorer.next_request() is some(request) {
-    requests += 1
-    asked = points_of(request)
-    expect not explorer.is_complete() and asked.all(point => unknown.has(point))
-    expect explorer.unexplored().all(region => points_of(region).size <= asked.size)
-    expect explorer.unexplored().first() == request
-    expect explorer.unexplored().map(region => -points_of(region).size).is_sorted()
+// An explorer, beside a model of it: the points that nothing is known about, and every solution
+// that it was given.
+type Search { explorer: Explorer<Int>, unknown: List<List<Int>>, seen: List<Solution<Int>> }
 
-    if asked.first_where(point => feasible.has(point)) is some(least) {
-      plan = feasible.find(least) else panic("it's feasible")
-      explorer.answer(request, :found(Solution { scores: least, plan }))
-      unknown.retain(point => not (asked.has(point) and point < least))
-      unknown.retain(point => not is_no_worse(least, point))
-      seen.push(least)
-    } else {
-      explorer.answer(request, :none_exists)
-      unknown.retain(point => not asked.has(point))
+fn Search.new(limits: Region) -> Search {
+  Search { explorer: Explorer.new(limits.ranges), unknown: points_of(limits), seen: [] }
+}
+
+// Gives both of them an answer that's within the open request, and compares them.
+fn Search.answer(edit self, request: Region, answer: Answer<Int>) {
+  asked = points_of(request)
+  expect not @explorer.is_complete() and asked.all(point => @unknown.has(point))
+  expect @explorer.unexplored().all(region => points_of(region).size <= asked.size)
+  expect @explorer.unexplored().first() == request
+  expect @explorer.unexplored().map(region => -points_of(region).size).is_sorted()
+
+  unknown_before = @unknown.size
+  @explorer.answer(request, answer)
+  match answer {
+    :found(solution) => {
+      @unknown.retain(point => not (asked.has(point) and point < solution.scores))
+      @unknown.retain(point => not is_no_worse(solution.scores, point))
+      @seen.push(solution)
     }
-
-    expect points_of_all(explorer.unexplored()) == unknown
-    expect explorer.front().map(solution => solution.scores) == plain_front(seen)
-    expect explorer.front().all(solution => feasible[solution.plan] == solution.scores)
-
-    confirmed = explorer.confirmed_front().map(solution => solution.scores)
-    expect confirmed
-      == plain_front(seen).filter(scores => not unknown.any(point => is_no_worse(point, scores)))
-    expect confirmed.all(scores => true_front.has(scores))
+    :none_exists => @unknown.retain(point => not asked.has(point))
   }
 
-  expect explorer.is_complete() and unknown.is_empty()
-  expect explorer.front().map(solution => solution.scores) == true_front
+  expect points_of_all(@explorer.unexplored()) == @unknown and @unknown.size < unknown_before
+  expect @explorer.is_complete() == @unknown.is_empty()
+
+  front = plain_front(@seen.map(solution => solution.scores))
+  expect scores_of(@explorer.front()) == front
+  expect @explorer.front().all(solution => @seen.has(solution))
+  expect scores_of(@explorer.confirmed_front())
+    == front.filter(scores => not @unknown.any(point => is_no_worse(point, scores)))
+}
+
+fn scores_of(solutions: [Solution<Int>]) -> List<List<Int>> {
+  solutions.map(solution => solution.scores)
+}
+
+// Runs a search with a solver that's right. A solution's plan is its position in `feasible`.
+fn check_search(limits: Region, feasible: [List<Int>]) {
+  var search = Search.new(limits), requests = 0
+  true_front = plain_front(feasible.filter(scores => search.unknown.has(scores)))
+  while search.explorer.next_request() is some(request) {
+    requests += 1
+    if points_of(request).first_where(point => feasible.has(point)) is some(least) {
+      plan = feasible.find(least) else panic("it's feasible")
+      search.answer(request, :found(Solution { scores: least, plan }))
+    } else {
+      search.answer(request, :none_exists)
+    }
+
+    expect scores_of(search.explorer.confirmed_front()).all(scores => true_front.has(scores))
+  }
+
+  expect search.explorer.is_complete() and search.unknown.is_empty()
+  expect scores_of(search.explorer.front()) == true_front
   if limits.ranges.size == 2 { expect requests <= true_front.size + 1 }
 }
 
@@ -101,4 +123,57 @@ test "a search finds compromises at the ends of the integers" {
   }
 
   expect explorer.front().map(solution => solution.plan) == [0, 1, 2, 3]
+}
+
+// These solvers keep to the request's limits, but needn't return its least solution.
+type WrongSolver = greatest | middle | any_point | any_answer
+
+fn WrongSolver.solve(self, request: Region, plan: Int, edit rng: random.Rng) -> Answer<Int> {
+  asked = points_of(request)
+  at = match self {
+    :greatest => asked.size - 1
+    :middle => asked.size / 2
+    :any_point => rng.below(asked.size)
+    :any_answer => if rng.below(4) == 0 { return :none_exists } else { rng.below(asked.size) }
+  }
+
+  :found(Solution { scores: asked[at], plan })
+}
+
+fn check_wrong_search(limits: Region, solver: WrongSolver, seed: Int) {
+  var search = Search.new(limits), rng = random.new(seed)
+  while search.explorer.next_request() is some(request) {
+    search.answer(request, solver.solve(request, search.seen.size, edit rng))
+  }
+
+  expect search.unknown.is_empty()
+}
+
+test "a search ends and keeps its rules though the answers aren't the least" (
+  limits: SmallBox,
+  solver: WrongSolver,
+  seed: Int,
+) {
+  check_wrong_search(limits.region(), solver, seed)
+}
+
+test "a search with wrong answers keeps its rules, with up to six objectives" {
+  (objectives, highest) = each((1, 9), (2, 11), (3, 5), (4, 3), (5, 2), (6, 1))
+  check_wrong_search(box(List.filled(objectives, (0, highest))), each(WrongSolver.all), each(0..2))
+}
+
+test "every series of answers within small limits ends and keeps the rules" {
+  limits = each(box([(0, 3), (0, 3)]), box([(0, 1), (0, 1), (0, 2)]), box([(0, 2), (0, 1), (0, 1)]))
+  var unfinished: List<Search> = [Search.new(limits)]
+  while unfinished.pop() is some(search) {
+    request = search.explorer.next_request() else continue
+    answers: List<Answer<Int>> =
+      points_of(request).map(scores => { :found(Solution { scores, plan: search.seen.size }) })
+
+    for answer in answers + [:none_exists] {
+      var next = search
+      next.answer(request, answer)
+      unfinished.push(next)
+    }
+  }
 }
