@@ -1,6 +1,7 @@
 // Laws about whole searches. This file is only here for its proofs, and users can't import it.
 
 import ./points { comes_after, matches_or_beats }
+import ./region { fit_in }
 import ./tradeoff { Answer, Explorer, Range, Region, shows_empty }
 
 // Any answer to any request, so that a list of these also has the ones that get rejected.
@@ -24,6 +25,29 @@ pub fn request_after(edit explorer: Explorer<Text>, first: Reply, later: [Reply]
   }
 
   explorer.next_request()
+}
+
+// A search ends, whatever the solver answers, since each answer that's accepted rules out a point.
+pub fn accepted_count(limits: Region, replies: [Reply]) -> Int {
+  claim terminates
+  claim result <= limits.point_count()
+
+  var explorer = Explorer<Text>.new(limits.ranges), accepted = 0
+  spec var ruled_out: [List<Int>] = []
+  for reply in replies {
+    invariant accepted == ruled_out.size and ruled_out.all_distinct(point => point)
+    invariant every point in ruled_out { limits.holds(point) and not explorer.is_unexplored(point) }
+    invariant every point: List<Int> {
+      if explorer.is_unexplored(point) { limits.holds(point) }
+    }
+
+    explorer.answer(reply.request, reply.answer) catch _ { continue }
+    spec ruled_out += [point_ruled_out_by(reply)]
+    accepted += 1
+  }
+
+  proof fit_in(limits, ruled_out)
+  accepted
 }
 
 // What a search reports, wherever it stops, if the solver is right about the `feasible` scores.
@@ -70,6 +94,13 @@ pub fn search(limits: Region, feasible: [List<Int>], replies: [Reply]) -> Explor
   }
 
   explorer
+}
+
+spec fn point_ruled_out_by(reply: Reply) -> [Int] {
+  match reply.answer {
+    :found(solution) => solution.scores
+    :none_exists => reply.request.lowest_corner()
+  }
 }
 
 // The solver's side of the bargain: it returns the least solution within the request, comparing the

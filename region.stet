@@ -1,5 +1,7 @@
 // Boxes in the space of scores. A point in that space is a list with one score for each objective.
 
+part proofs/counting
+
 import big
 import ./points { comes_after, matches_or_beats, ties_before }
 
