@@ -50,6 +50,19 @@ pub fn accepted_count(limits: Region, replies: [Reply]) -> Int {
   accepted
 }
 
+// No call panics or runs forever, in any state that an explorer can be in.
+pub fn call_everything(edit explorer: Explorer<Text>, reply: Reply, scores: [Int]) {
+  // Multiplying big integers recurses, by halves.
+  claim never panics except ["deep recursion"]
+  claim terminates
+
+  _ = Explorer<Text>.new(reply.request.ranges)
+  _ = (explorer.next_request(), explorer.is_complete(), explorer.unexplored())
+  _ = (explorer.front(), explorer.confirmed_front())
+  _ = (reply.request.volume(), reply.request.contains(scores))
+  explorer.answer(reply.request, reply.answer)
+}
+
 // What a search reports, wherever it stops, if the solver is right about the `feasible` scores.
 pub fn search(limits: Region, feasible: [List<Int>], replies: [Reply]) -> Explorer<Text> {
   proved require every reply in replies { is_right(reply, feasible) }
