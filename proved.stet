@@ -5,10 +5,14 @@ import ./region { fit_in }
 import ./tradeoff { Answer, Explorer, Range, Region, shows_empty }
 
 // Any answer to any request, so that a list of these also has the ones that get rejected.
-pub data Reply { request: Region, answer: Answer<Text> }
+pub data Reply<Plan: Owned> { request: Region, answer: Answer<Plan> }
 
 // A region shown to be empty is never asked about again, not even one point of it.
-pub fn request_after(edit explorer: Explorer<Text>, first: Reply, later: [Reply]) -> Region? {
+pub fn request_after<Plan: Owned + Copy>(
+  edit explorer: Explorer<Plan>,
+  first: Reply<Plan>,
+  later: [Reply<Plan>],
+) -> Region? {
   claim if succeeds and result is some(request) {
     every point: List<Int> {
       not (request.holds(point) and shows_empty(first.answer, first.request, point))
@@ -28,11 +32,11 @@ pub fn request_after(edit explorer: Explorer<Text>, first: Reply, later: [Reply]
 }
 
 // A search ends, whatever the solver answers, since each answer that's accepted rules out a point.
-pub fn accepted_count(limits: Region, replies: [Reply]) -> Int {
+pub fn accepted_count<Plan: Owned + Copy>(limits: Region, replies: [Reply<Plan>]) -> Int {
   claim terminates
   claim result <= limits.point_count()
 
-  var explorer = Explorer<Text>.new(limits.ranges), accepted = 0
+  var explorer = Explorer<Plan>.new(limits.ranges), accepted = 0
   spec var ruled_out: [List<Int>] = []
   for reply in replies {
     invariant accepted == ruled_out.size and ruled_out.all_distinct(point => point)
@@ -51,12 +55,16 @@ pub fn accepted_count(limits: Region, replies: [Reply]) -> Int {
 }
 
 // No call panics or runs forever, in any state that an explorer can be in.
-pub fn call_everything(edit explorer: Explorer<Text>, reply: Reply, scores: [Int]) {
+pub fn call_everything<Plan: Owned + Copy>(
+  edit explorer: Explorer<Plan>,
+  reply: Reply<Plan>,
+  scores: [Int],
+) {
   // Multiplying big integers recurses, by halves.
   claim never panics except ["deep recursion"]
   claim terminates
 
-  _ = Explorer<Text>.new(reply.request.ranges)
+  _ = Explorer<Plan>.new(reply.request.ranges)
   _ = (explorer.next_request(), explorer.is_complete(), explorer.unexplored())
   _ = (explorer.front(), explorer.confirmed_front())
   _ = (reply.request.volume(), reply.request.contains(scores))
@@ -64,7 +72,11 @@ pub fn call_everything(edit explorer: Explorer<Text>, reply: Reply, scores: [Int
 }
 
 // What a search reports, wherever it stops, if the solver is right about the `feasible` scores.
-pub fn search(limits: Region, feasible: [List<Int>], replies: [Reply]) -> Explorer<Text> {
+pub fn search<Plan: Owned + Copy>(
+  limits: Region,
+  feasible: [List<Int>],
+  replies: [Reply<Plan>],
+) -> Explorer<Plan> {
   proved require every reply in replies { is_right(reply, feasible) }
 
   // Only real solutions within the limits are reported.
@@ -93,7 +105,7 @@ pub fn search(limits: Region, feasible: [List<Int>], replies: [Reply]) -> Explor
     }
   }
 
-  var explorer = Explorer<Text>.new(limits.ranges)
+  var explorer = Explorer<Plan>.new(limits.ranges)
   for reply in replies {
     invariant every point: List<Int> {
       if explorer.is_unexplored(point) { limits.holds(point) }
@@ -109,7 +121,25 @@ pub fn search(limits: Region, feasible: [List<Int>], replies: [Reply]) -> Explor
   explorer
 }
 
-spec fn point_ruled_out_by(reply: Reply) -> [Int] {
+// A generic function is only proved for the types that it's called with, so these calls decide
+// which types of plan the laws, and the explorer's own claims, are proved for.
+pub fn for_each_plan_type(limits: Region, feasible: [List<Int>]) {
+  use_laws<Int>(limits, feasible)
+  use_laws<Text>(limits, feasible)
+  use_laws<Schedule>(limits, feasible)
+}
+
+data Schedule { steps: List<Text>, hours: Map<Text, F64> }
+
+fn use_laws<Plan: Owned + Copy>(limits: Region, feasible: [List<Int>]) {
+  reply = Reply<Plan> { request: limits, answer: :none_exists }
+  var explorer = search<Plan>(limits, feasible, [])
+  _ = accepted_count(limits, [reply])
+  _ = request_after(edit explorer, reply, [])
+  call_everything(edit explorer, reply, [])
+}
+
+spec fn point_ruled_out_by<Plan: Owned>(reply: Reply<Plan>) -> [Int] {
   match reply.answer {
     :found(solution) => solution.scores
     :none_exists => reply.request.lowest_corner()
@@ -118,7 +148,7 @@ spec fn point_ruled_out_by(reply: Reply) -> [Int] {
 
 // The solver's side of the bargain: it returns the least solution within the request, comparing the
 // objectives in order, and says that none exists only if that's so.
-spec fn is_right(reply: Reply, feasible: [List<Int>]) -> Bool {
+spec fn is_right<Plan: Owned>(reply: Reply<Plan>, feasible: [List<Int>]) -> Bool {
   match reply.answer {
     :found(solution) => feasible.has(solution.scores) and every other in feasible {
       not (reply.request.holds(other) and comes_after(solution.scores, other))
