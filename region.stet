@@ -59,6 +59,8 @@ internal fn Region.reaches(self, scores: [Int]) -> Bool {
     every point: List<Int> { not (@holds(point) and matches_or_beats(point, scores)) }
   }
 
+  claim result == matches_or_beats(@lowest_corner(), scores)
+
   every i, range in @ranges { range.low <= scores[i] }
 }
 

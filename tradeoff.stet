@@ -158,6 +158,13 @@ pub fn Explorer.confirmed_front<Plan: Owned + Copy>(self) -> List<Solution<Plan>
     }
   }
 
+  // A solution is only left out while some unexplored point could beat it.
+  claim every solution in @front() {
+    (any kept in result { identical(kept, solution) }) or any point: List<Int> {
+      @is_unexplored(point) and matches_or_beats(point, solution.scores)
+    }
+  }
+
   claim if @is_complete() { identical(result, @front()) }
 
   @front().filter(solution => not @space.reaches(solution.scores))

@@ -47,6 +47,10 @@ pub fn Unexplored.reaches(self, scores: [Int]) -> Bool {
     every point: List<Int> { not (@holds(point) and matches_or_beats(point, scores)) }
   }
 
+  claim if result {
+    any point: List<Int> { @holds(point) and matches_or_beats(point, scores) }
+  }
+
   @entries.any(entry => entry.region.reaches(scores))
 }
 
