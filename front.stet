@@ -5,13 +5,17 @@ import ./points { matches_or_beats }
 // One of the solver's solutions. `plan` is whatever the caller wants back with the scores.
 pub data Solution<Plan: Owned> { scores: List<Int>, plan: Plan }
 
-// The solutions are in order of their scores.
 pub type Front<Plan: Owned> { pub readonly solutions: List<Solution<Plan>> }
   // No solution is matched or beaten by another.
   claim every i, solution in @solutions {
     every j, other in @solutions {
       i == j or not matches_or_beats(other.scores, solution.scores)
     }
+  }
+
+  // The solutions are in order of their scores.
+  claim every j in 0..@solutions.size {
+    every i in 0..j { @solutions[i].scores < @solutions[j].scores }
   }
 
 pub fn Front.new() -> Front<Plan> { Front { solutions: [] } }

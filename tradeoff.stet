@@ -143,6 +143,10 @@ pub fn Explorer.front(self) -> [Solution<Plan>] {
     }
   }
 
+  claim every j in 0..result.size {
+    every i in 0..j { result[i].scores < result[j].scores }
+  }
+
   @found.solutions
 }
 
