@@ -83,6 +83,22 @@ pub fn Explorer.answer(edit self, request: Region, take answer: Answer<Plan>) fa
   claim succeeds == ((old self).next_request() == request and is_within(old answer, request))
   claim if fails { identical(self, old self) }
 
+  // A rejection gives the first thing that's wrong.
+  claim (fails :not_the_open_request) == ((old self).next_request() != request)
+  claim if fails :wrong_score_count(expected, count) {
+    old answer is :found(given)
+      and count == given.scores.size
+      and expected == request.ranges.size
+      and count != expected
+  }
+
+  claim if fails :outside_limits(objective, score, range) {
+    old answer is :found(given)
+      and is_first_outside(objective, given.scores, request)
+      and score == given.scores[objective]
+      and range == request.ranges[objective]
+  }
+
   // An answer takes from the unexplored space just what it rules out.
   claim if succeeds {
     every point: List<Int> {
@@ -196,6 +212,7 @@ pub fn Explorer.is_complete(self) -> Bool {
 
 fn check_limits(request: Region, scores: [Int]) fails Rejection {
   claim succeeds == request.holds(scores)
+  claim never (fails :not_the_open_request)
 
   if scores.size != request.ranges.size {
     fail :wrong_score_count(request.ranges.size, scores.size)
@@ -220,6 +237,13 @@ pub spec fn is_within<Plan: Owned>(answer: Answer<Plan>, request: Region) -> Boo
   match answer {
     :found(solution) => request.holds(solution.scores)
     :none_exists => true
+  }
+}
+
+// Whether there's a score for each objective, and this is the first that's outside its range.
+spec fn is_first_outside(objective: Size, scores: [Int], request: Region) -> Bool {
+  objective < scores.size == request.ranges.size and every i in 0..=objective {
+    (request.ranges[i].low <= scores[i] <= request.ranges[i].high) == (i < objective)
   }
 }
 

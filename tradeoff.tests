@@ -96,6 +96,24 @@ test "an answer outside the request is rejected, even if it's within the first l
   expect explorer.unexplored() == [request] and explorer.plans() == ["bus"]
 }
 
+test "of several things that are wrong with an answer, the first is given" {
+  var explorer = explorer_of([(0, 9), (0, 5)])
+  request = box([(0, 9), (0, 5)])
+  expect explorer.answer(box([(0, 9), (0, 4)]), found("stale", [-1])) fails :not_the_open_request
+  expect explorer.answer(request, found("short", [-1])) fails :wrong_score_count(2, 1)
+  expect explorer.answer(request, found("both", [-1, 6])) fails :outside_limits(0, -1, _)
+}
+
+test "a box that remains can't be answered out of turn" {
+  var explorer = explorer_of([(0, 9), (0, 9), (0, 9)])
+  reply(edit explorer, [(0, 9), (0, 9), (0, 9)], found("first", [2, 3, 4]))
+  left = explorer.unexplored()
+  answer = each(found("early", [3, 3, 0]), Answer<Text>.none_exists)
+  expect left[1].contains([3, 3, 0])
+  expect explorer.answer(left[1], answer) fails :not_the_open_request
+  expect explorer.unexplored() == left and explorer.plans() == ["first"]
+}
+
 test "an answer that arrives twice rules out nothing more" {
   var explorer = explorer_of([(0, 9), (0, 9), (0, 9)])
   reply(edit explorer, [(0, 9), (0, 9), (0, 9)], found("first", [5, 5, 5]))
