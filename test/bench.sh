@@ -1,0 +1,19 @@
+#!/bin/sh
+# Runs the benchmark's searches at full size, in an optimized build. The benchmark checks each
+# front, and this checks the numbers of requests that README.md gives.
+set -eu
+
+work=$(mktemp -d)
+trap 'rm -rf "$work"' EXIT
+
+stet build bench/main.stet -o "$work/bench"
+"$work/bench" > "$work/output"
+sed 's/, [0-9]* ms$//' "$work/output" > "$work/counts"
+
+diff - "$work/counts" <<'END'
+2 objectives, 10000 compromises: 10001 requests
+3 objectives, 10000 compromises: 38901 requests
+4 objectives, 1000 compromises: 20209 requests
+5 objectives, 300 compromises: 35562 requests
+6 objectives, 100 compromises: 36859 requests
+END
