@@ -11,9 +11,11 @@
 4. An answer outside the requested limits is rejected, and changes nothing.
 5. No compromise is lost: anything that the solver could find is either matched or beaten by a reported solution, or is still in a box.
 6. The next request is always for the largest box.
+7. A search ends, whatever the solver answers within the requested limits.
+8. The same limits and answers always give the same requests, even after a change to the package, so that saved answers still resume a search.
 
 ## Other rules
 - The largest box is the one with the most whole-number points, so the units of the objectives and the width of their limits affect the order of the requests, though not the complete front's scores.
 - Of several solutions with the same scores, only the first that's found is reported.
-- The same limits and answers always give the same requests, so a search can be resumed by giving a new explorer the earlier answers.
+- Of two equally large boxes, the one that was made later is asked about first.
 - One objective is allowed, and so is none. The first answer then completes the front.

@@ -46,7 +46,7 @@ demo/main.stet has three objectives, and shows a search partway through. Build i
 | `unexplored()` | Returns the boxes that remain, largest first. A box's `volume()` is its number of points. |
 | `is_complete()` | Says whether no box remains. |
 
-You can stop after any answer, and read what's known so far.
+You can stop after any answer, and read what's known so far. To resume later, give a new explorer the same limits, and then the same requests and answers in order.
 
 ## What your solver has to do
 - Keep each objective `i` between `request.ranges[i].low` and `request.ranges[i].high`. Both ends are included, and the lower one matters too.
@@ -66,19 +66,28 @@ Two objectives take at most one request for each compromise, and one more. With 
 
 ## What's proved
 Whatever the solver answers:
-- No reported solution is matched or beaten on every objective by another reported one, and each is reported just as it was given.
+- No reported solution is matched or beaten on every objective by another reported one, and each is reported just as it was given. `front()` is in order of the scores.
 - No request has even one point that an earlier answer showed to be empty.
 - The front is called complete exactly when no box remains.
-- An answer is accepted exactly when it's for the open request and within its limits. A rejected one changes nothing.
-- The boxes never overlap, and hold exactly the points that no answer has ruled out. No box is larger than the one that's requested.
+- An answer is accepted exactly when it's for the open request and within its limits. A rejected one changes nothing, and the rejection gives the first thing that's wrong: the request, then the number of scores, then each score in turn.
+- The boxes never overlap, and hold exactly the points that no answer has ruled out. Each has at least one point. `unexplored()` lists them largest first, and the first of them is the request.
+- `confirmed_front()` has exactly the reported solutions that no point in a box matches or beats.
+- A search ends: it accepts at most as many answers as its limits have points. Real searches take far fewer, which is only tested.
+- None of the calls in the table under "Using it" panics or runs forever, unless the program runs out of memory or stack.
 
-If the solver's answers are right (proved.stet):
+If the solver's answers are right:
 - Wherever you stop, each solution within the limits is either matched or beaten by a reported one, or is in one of the boxes.
 - No solution within the limits beats a confirmed one.
 - A complete front has exactly the unbeaten scores within the limits.
 
-The proofs cover any number of objectives and any scores, and are checked for plans of type Int and Text.
+The proofs cover any number of objectives and any scores. They're checked for three types of plan: Int, Text, and a record that holds a list and a map. The package only moves and copies a plan, but other types aren't proved. The proofs assume the claims of Stet's `big` and standard libraries. The laws about whole searches are in proved.stet.
 
-These are only tested: that a search ends, how many requests it takes, the order of `front()` and `unexplored()`, that `confirmed_front()` leaves out no more than it must before the end, and which reason a rejection gives. The tests compare whole searches with a plain model, for up to five objectives.
+## What's only tested
+- **How many requests a search takes.** That's the limit for two objectives and the counts in the table above, but not its times.
+- **That saved answers resume a search.** No proof says how the space is split into boxes, or which of two equally large ones is asked about first. replay.tests holds those to a saved search, and to the recorded requests of 50 longer ones.
+- **The order of `confirmed_front()`** before the search is complete, and **the text** of a range, a region or a rejection.
 
-A `Range` whose `low` is above its `high` is a caller's mistake, which is checked at run time and panics where the range is built.
+The tests also compare whole searches with a plain model after every answer. They use a solver that's right, for up to five objectives, and solvers whose answers aren't the least, for up to six.
+
+## What's checked at run time
+A `Range` whose `low` is above its `high` is a caller's mistake, and panics where the range is built or changed.
