@@ -47,7 +47,7 @@ fn measure(objectives: Size, count: Size) {
 }
 
 fn main() {
-  for (objectives, count) in [(2, 10_000), (3, 10_000), (4, 1000), (5, 300), (6, 100)] {
+  for (objectives, count) in [(2, 10_000), (3, 10_000), (4, 1000), (5, 300), (6, 100), (8, 60)] {
     measure(objectives, count)
   }
 }

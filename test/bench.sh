@@ -16,4 +16,12 @@ diff - "$work/counts" <<'END'
 4 objectives, 1000 compromises: 20209 requests
 5 objectives, 300 compromises: 35562 requests
 6 objectives, 100 compromises: 36859 requests
+8 objectives, 60 compromises: 173498 requests
 END
+
+# The last search takes about a second, so this limit leaves room for a much slower machine.
+ms=$(sed -n 's/^8 objectives.*, \([0-9]*\) ms$/\1/p' "$work/output")
+if [ "$ms" -gt 20000 ]; then
+  echo "8 objectives took $ms ms"
+  exit 1
+fi
