@@ -84,7 +84,7 @@ The proofs cover any number of objectives and any scores. They're checked for th
 
 ## What's only tested
 - **How many requests a search takes.** That's the limit for two objectives and the counts in the table above, but not its times.
-- **That saved answers resume a search.** No proof says how the space is split into boxes, or which of two equally large ones is asked about first. replay.tests holds those to a saved search, and to the recorded requests of 50 longer ones.
+- **That saved answers resume a search.** No proof says how the space is split into boxes, or which of two equally large ones is asked about first. replay.tests holds those to a saved search, and to the recorded requests of 70 longer ones.
 - **The order of `confirmed_front()`** before the search is complete, and **the text** of a range, a region or a rejection.
 
 The tests also compare whole searches with a plain model after every answer. They use a solver that's right, for up to five objectives, and solvers whose answers aren't the least, for up to six.

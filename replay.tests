@@ -88,6 +88,8 @@ test fingerprint {
   4, 4  => (538, "dd6cbcb06c5bca63")
   5, 3  => (968, "5ed6ad08a5197d65")
   6, 2  => (946, "7722d8b625f22696")
+  7, 2  => (2623, "21cb1dcf920e3a46")
+  8, 1  => (465, "8f675576758c545d")
 }
 
 test "a search that's resumed after any answer goes on as it would have" {
