@@ -59,10 +59,11 @@ Two objectives take at most one request for each compromise, and one more. With 
 | Objectives | Compromises | Requests | Time in the package |
 |-:|-:|-:|-:|
 | 2 | 10,000 | 10,001 | 0.1 s |
-| 3 | 10,000 | 38,901 | 5 s |
-| 4 | 1,000 | 20,209 | 0.7 s |
-| 5 | 300 | 35,562 | 2 s |
-| 6 | 100 | 36,859 | 3 s |
+| 3 | 10,000 | 38,901 | 4 s |
+| 4 | 1,000 | 20,209 | 0.4 s |
+| 5 | 300 | 35,562 | 0.3 s |
+| 6 | 100 | 36,859 | 0.2 s |
+| 8 | 60 | 173,498 | 0.9 s |
 
 ## What's proved
 Whatever the solver answers:
@@ -84,6 +85,7 @@ The proofs cover any number of objectives and any scores. They're checked for th
 
 ## What's only tested
 - **How many requests a search takes.** That's the limit for two objectives and the counts in the table above, but not its times.
+- **That an answer's time grows no faster than the number of boxes,** for four to forty objectives.
 - **That saved answers resume a search.** No proof says how the space is split into boxes, or which of two equally large ones is asked about first. replay.tests holds those to a saved search, and to the recorded requests of 70 longer ones.
 - **The order of `confirmed_front()`** before the search is complete, and **the text** of a range, a region or a rejection.
 

@@ -3,6 +3,7 @@
 part proofs/counting
 
 import big
+import ./corners { Corners }
 import ./points { comes_after, matches_or_beats, ties_before }
 
 // The scores that one objective may have. Both ends are included.
@@ -121,7 +122,8 @@ internal fn Region.parts_after(self, scores: [Int]) -> List<Region> {
 }
 
 // Returns the same points in fewer boxes, by joining those that share a whole face. Each box costs
-// the solver at least one request, and cuts leave many thin ones side by side.
+// the solver at least one request, and cuts leave many thin ones side by side. If boxes overlap,
+// some joins may be missed.
 internal fn joined(regions: [Region]) -> List<Region> {
   claim every part in result {
     any region in regions { part.ranges.size == region.ranges.size }
@@ -129,12 +131,12 @@ internal fn joined(regions: [Region]) -> List<Region> {
 
   claim every point: List<Int> { times_held(result, point) == times_held(regions, point) }
 
-  var done = List<Region>()
-  for region in regions { add_joined(edit done, region) }
+  var done = List<Region>(), corners = Corners.new()
+  for region in regions { add_joined(edit done, edit corners, region) }
   done
 }
 
-fn add_joined(edit regions: List<Region>, take region: Region) {
+fn add_joined(edit regions: List<Region>, edit corners: Corners, take region: Region) {
   claim every part in regions {
     part.ranges.size == (old region).ranges.size or (old regions).has(part)
   }
@@ -143,26 +145,37 @@ fn add_joined(edit regions: List<Region>, take region: Region) {
     times_held(regions, point) == times_held(old regions, point) + Int((old region).holds(point))
   }
 
-  var grown = take region, at = 0
-  while at < regions.size {
+  var grown = take region
+  while first_join(grown, regions, corners) is some((at, both)) {
     invariant grown.ranges.size == (old region).ranges.size
     invariant every point: List<Int> {
       times_held(regions, point) + Int(grown.holds(point))
         == times_held(old regions, point) + Int((old region).holds(point))
     }
 
-    decreases (regions.size, regions.size - at)
+    decreases regions.size
 
-    if grown.joined_with(regions[at]) is some(both) {
-      grown = both
-      _ = regions.swap_remove(at)
-      at = 0  // The larger box may share a face with one that was passed over.
-    } else {
-      at += 1
-    }
+    grown = both
+    _ = regions.swap_remove(at)
+    if regions.get(at) is some(moved) { corners.record(moved, at) }
   }
 
+  corners.record(grown, regions.size)
   regions.push(grown)
+}
+
+// Returns the position of the first box that shares a whole face with this one, and the box that
+// the two make up.
+fn first_join(region: Region, others: [Region], corners: Corners) -> (Size, Region)? {
+  claim if result is some((at, both)) {
+    at < others.size and region.joined_with(others[at]) == both
+  }
+
+  for at in corners.positions_beside(region) {
+    if at < others.size and region.joined_with(others[at]) is some(both) { return (at, both) }
+  }
+
+  none
 }
 
 // Returns the box that the two make up, if they share a whole face.

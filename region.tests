@@ -1,3 +1,4 @@
+import random
 import ./helpers { SmallBox, SmallPoint, box, is_no_worse, points_of, points_of_all }
 
 expect "{box([(-3, 4), (7, 7)])}" == "-3..=4 x 7..=7"
@@ -74,4 +75,29 @@ test "joining keeps each point as often as it was there" (
 ) {
   regions = cells.map(cell => box(cell.list().map(score => (score, score)))) + [small.region()]
   expect points_of_all(joined(regions)) == points_of_all(regions)
+}
+
+// Joins each box with the first that fits, by trying them all.
+fn plain_joined(regions: [Region]) -> List<Region> {
+  var done = List<Region>()
+  for region in regions {
+    var grown = region
+    while done.find_where(other => grown.joined_with(other) is not none) is some(at) {
+      grown = grown.joined_with(done.swap_remove(at)) else panic("they fit")
+    }
+
+    done.push(grown)
+  }
+
+  done
+}
+
+test "separate boxes are joined just as if every pair were tried" (small: SmallBox, seed: Int) {
+  var rng = random.new(seed), cells = List<Region>()
+  for point in points_of(small.region()) {
+    if rng.below(5) > 0 { cells.push(box(point.map(score => (score, score)))) }
+  }
+
+  rng.shuffle(edit cells)
+  expect joined(cells) == plain_joined(cells)
 }

@@ -4,6 +4,9 @@ import big
 import ./points { comes_after, matches_or_beats }
 import ./region { Region, joined, times_held }
 
+// Each insertion moves all the larger entries, so for more than this many it's faster to sort.
+const most_to_insert_singly = 16
+
 type Entry { region: Region, volume: big.Integer }
   claim @volume.value() == @region.point_count()
 
@@ -101,6 +104,7 @@ pub fn Unexplored.remove_beaten_by(edit self, scores: [Int]) {
 
 fn entry_for(take region: Region) -> Entry { Entry { volume: region.volume(), region } }
 
+// A new entry goes after all the earlier ones of its size.
 fn insert_all(edit entries: List<Entry>, regions: [Region]) {
   proved require is_in_order(entries)
   claim is_in_order(entries)
@@ -110,7 +114,12 @@ fn insert_all(edit entries: List<Entry>, regions: [Region]) {
       == entries_holding(old entries, point) + times_held(regions, point)
   }
 
-  for region in regions { insert(edit entries, entry_for(region)) }
+  if regions.size <= most_to_insert_singly {
+    for region in regions { insert(edit entries, entry_for(region)) }
+  } else {
+    for region in regions { entries.push(entry_for(region)) }
+    entries.sort_with((a, b) => a.volume.compare(b.volume) < 0)
+  }
 }
 
 fn insert(edit entries: List<Entry>, take entry: Entry) {

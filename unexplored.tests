@@ -45,3 +45,12 @@ test "the parts that a cut leaves side by side become one box" {
   space.remove_beaten_by([3, 0])
   expect space.largest_first() == [box([(0, 2), (0, 9)])]
 }
+
+test "of equally large boxes the later comes first, however many are added at once" {
+  count = each(1, most_to_insert_singly, most_to_insert_singly + 1, 200)
+  regions = List.filled_by(2 * count, at => box([(at, at), (0, at % 3)]))
+  var entries = List<Entry>()
+  insert_all(edit entries, regions[..count])
+  insert_all(edit entries, regions[count..])
+  expect entries.map(entry => entry.region) == regions.sorted_by(region => points_of(region).size)
+}
