@@ -3,7 +3,7 @@
 import bytes { Bytes }
 import json { Json }
 import ./helpers { box }
-import ./tradeoff { Answer, Explorer, Region, Solution }
+import ./tradeoff { Answer, Explorer, Range, Region, Solution }
 
 data Reply is Json, Bytes { request: Region, answer: Answer<Text> }
 
@@ -19,4 +19,26 @@ test "a reply that was saved as JSON or as bytes resumes a search" {
   explorer.answer(loaded.request, loaded.answer)
   expect explorer.next_request() == box([(11, 99), (0, 7)])
   expect explorer.front() == [Solution { scores: [10, 8], plan: "bus" }]
+}
+
+// Everything that a caller gives an explorer, or reads from it.
+data Progress is Json, Bytes {
+  limits: List<Range>,
+  replies: List<Reply>,
+  front: List<Solution<Text>>,
+  unexplored: List<Region>,
+}
+
+test "all of a search's data reads back as it was saved" (progress: Progress) {
+  expect json.try_decode<Progress>(json.encode(progress)) == progress
+  expect bytes.try_decode<Progress>(bytes.encode(progress)) == progress
+}
+
+test "JSON that was saved keeps its meaning, even at the ends of the integers" {
+  saved = `{"ranges":[{"low":-9223372036854775808,"high":9223372036854775807}]}`
+  expect json.decode<Region>(saved) == box([(Int.min_value(), Int.max_value())])
+}
+
+test "a saved range that's backwards is refused, and doesn't panic" {
+  expect json.try_decode<Region>(`{"ranges":[{"low":1,"high":0}]}`) is none
 }
