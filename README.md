@@ -46,7 +46,7 @@ demo/main.stet has three objectives, and shows a search partway through. Build i
 | `unexplored()` | Returns the boxes that remain, largest first. A box's `volume()` is its number of points. |
 | `is_complete()` | Says whether no box remains. |
 
-You can stop after any answer, and read what's known so far. To resume later, give a new explorer the same limits, and then the same requests and answers in order.
+You can stop after any answer, and read what's known so far. To resume later, give a new explorer the same limits, and then the same requests and answers in order. You can save them in a record of your own, such as `data Reply is Json, Bytes { request: Region, answer: Answer<Text> }`.
 
 ## What your solver has to do
 - Keep each objective `i` between `request.ranges[i].low` and `request.ranges[i].high`. Both ends are included, and the lower one matters too.
@@ -86,7 +86,7 @@ The proofs cover any number of objectives and any scores. They're checked for th
 ## What's only tested
 - **How many requests a search takes.** That's the limit for two objectives and the counts in the table above, but not its times.
 - **That an answer's time grows no faster than the number of boxes,** for four to forty objectives.
-- **That saved answers resume a search.** No proof says how the space is split into boxes, or which of two equally large ones is asked about first. replay.tests holds those to a saved search, and to the recorded requests of 70 longer ones.
+- **That saved answers resume a search.** No proof says how the space is split into boxes, or which of two equally large ones is asked about first. replay.tests holds those to a saved search, and to the recorded requests of 70 longer ones. saving.tests reads them back from JSON and from bytes.
 - **The order of `confirmed_front()`** before the search is complete, and **the text** of a range, a region or a rejection.
 
 The tests also compare whole searches with a plain model after every answer. They use a solver that's right, for up to five objectives, and solvers whose answers aren't the least, for up to six.

@@ -3,6 +3,8 @@
 part proofs/counting
 
 import big
+import bytes { Bytes }
+import json { Json }
 import ./corners { Corners }
 import ./points { comes_after, matches_or_beats, ties_before }
 
@@ -13,6 +15,10 @@ pub data Range { low: Int, high: Int } where low <= high
 pub data Region { ranges: List<Range> }
 
 claim every region: Region { region.holds(region.lowest_corner()) }
+
+// Users save requests to resume a search, and only this module can allow that.
+Range is Json, Bytes
+Region is Json, Bytes
 
 pub Range is Shown {
   fn text(self) -> Text { "{@low}..={@high}" }
