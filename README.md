@@ -51,10 +51,10 @@ You can stop after any answer, and read what's known so far. To resume later, gi
 ## What your solver has to do
 - Keep each objective `i` between `request.ranges[i].low` and `request.ranges[i].high`. Both ends are included, and the lower one matters too.
 - Minimize the first objective, hold it at that value, minimize the second, and so on. To maximize something, negate it.
-- Answer only when it's sure. The package can't tell that a solution isn't the least, or that `:none_exists` was really a timeout, and either can lose compromises. If the solver gives up, don't answer, and the request stays open.
+- Answer only when it's sure. The package can't tell that a solution isn't the least, or that `:none_exists` was really a timeout, and either can lose compromises. If the solver gives up, don't answer, and the request stays open. No other box is offered until it's answered.
 
 ## What it costs
-Two objectives take at most one request for each compromise, and one more. With more objectives, the requests grow quickly, and some of them find solutions that are later beaten. These figures are from bench/main.stet, and leave out the solver's time.
+Two objectives take at most one request for each compromise, and one more. With more objectives, the requests grow quickly. These figures are from bench/main.stet, where every solution is a compromise, and leave out the solver's time.
 
 | Objectives | Compromises | Requests | Time in the package |
 |-:|-:|-:|-:|
@@ -64,6 +64,10 @@ Two objectives take at most one request for each compromise, and one more. With 
 | 5 | 300 | 35,562 | 0.3 s |
 | 6 | 100 | 36,859 | 0.2 s |
 | 8 | 60 | 173,498 | 0.9 s |
+
+With three or more objectives, beaten solutions cost requests too, so a small front doesn't mean a short search. While the solution that beats them waits in a small box, the solver may be asked to find thousands of them in larger ones. If you stop early, most of `front()` can be such solutions, so rely on `confirmed_front()`.
+
+Each find is compared with every box and every reported solution, so the package's time grows with the square of the finds. Three objectives with 30,000 compromises take about 40 s.
 
 ## What's proved
 Whatever the solver answers:
