@@ -1,6 +1,7 @@
 // A user keeps requests and answers in a type of their own, to resume a search in a later run.
 
 import bytes { Bytes }
+import codec
 import json { Json }
 import ./helpers { box }
 import ./tradeoff { Answer, Explorer, Range, Region, Solution }
@@ -19,6 +20,29 @@ test "a reply that was saved as JSON or as bytes resumes a search" {
   explorer.answer(loaded.request, loaded.answer)
   expect explorer.next_request() == box([(11, 99), (0, 7)])
   expect explorer.front() == [Solution { scores: [10, 8], plan: "bus" }]
+}
+
+// These were written before a solver could give up.
+test "replies that an earlier version saved still read back" {
+  (saved_json, saved_hex, reply) = each(
+    (
+      `{"request":{"ranges":[{"low":0,"high":99},{"low":0,"high":9}]},`
+        + `"answer":{"found":{"scores":[10,8],"plan":"bus"}}}`,
+      "8218375f9d811468a202d02520840018630009c1601f82d970f3dc43627573420a08",
+      Reply {
+        request: box([(0, 99), (0, 9)]),
+        answer: :found(Solution { scores: [10, 8], plan: "bus" }),
+      },
+    ),
+    (
+      `{"request":{"ranges":[{"low":11,"high":99},{"low":0,"high":7}]},`
+        + `"answer":"none_exists"}`,
+      "8218375f9d811468a202d02520840b18630007c0f8b9",
+      Reply { request: box([(11, 99), (0, 7)]), answer: :none_exists },
+    ),
+  )
+  expect json.try_decode<Reply>(saved_json) == reply
+  expect bytes.try_decode<Reply>(codec.from_hex(saved_hex) else panic("it's hex")) == reply
 }
 
 // Everything that a caller gives an explorer, or reads from it.
