@@ -1,4 +1,5 @@
-// The space that no answer has ruled out yet, as boxes that don't overlap.
+// The space that no answer has ruled out yet, as boxes that don't overlap. Each box is either
+// waiting to be asked about, or set aside until a retry.
 
 import big
 import ./points { comes_after, matches_or_beats }
@@ -10,37 +11,55 @@ const most_to_insert_singly = 16
 type Entry { region: Region, volume: big.Integer }
   claim @volume.value() == @region.point_count()
 
-// The entries go from the smallest to the largest, so that the next one to ask about is the
-// cheapest to remove.
-pub type Unexplored { pub readonly objective_count: Size, entries: List<Entry> }
-  claim every entry in @entries { entry.region.ranges.size == @objective_count }
-  claim is_in_order(@entries)
-  claim every point: List<Int> { entries_holding(@entries, point) <= 1 }
+// The waiting entries go from the smallest to the largest, so that the next one to ask about is the
+// cheapest to remove. The others are in the order that they were set aside, and are only sorted
+// when they're listed or put back, so that setting one aside is cheap too.
+pub type Unexplored { pub readonly objective_count: Size, waiting: List<Entry>, aside: List<Entry> }
+  claim have_objectives(@waiting, @objective_count) and have_objectives(@aside, @objective_count)
+  claim is_in_order(@waiting)
+  claim every point: List<Int> {
+    entries_holding(@waiting, point) + entries_holding(@aside, point) <= 1
+  }
 
 pub fn Unexplored.new(take whole: Region) -> Unexplored {
   claim result.objective_count == (old whole).ranges.size
-  claim every point: List<Int> { result.holds(point) == (old whole).holds(point) }
-
-  Unexplored { objective_count: whole.ranges.size, entries: [entry_for(whole)] }
-}
-
-pub fn Unexplored.largest(self) -> Region? {
-  claim (result is none) == @regions().is_empty()
-  claim if result is some(largest) {
-    @regions().has(largest)
-      and every other in @regions() { other.point_count() <= largest.point_count() }
+  claim every point: List<Int> {
+    result.holds(point) == (old whole).holds(point) and not result.is_set_aside(point)
   }
 
-  @entries.last()?.region
+  Unexplored { objective_count: whole.ranges.size, waiting: [entry_for(whole)], aside: [] }
 }
 
+pub fn Unexplored.is_empty(self) -> Bool { @waiting.is_empty() and @aside.is_empty() }
+
+// Returns the largest box that isn't set aside.
+pub fn Unexplored.largest(self) -> Region? {
+  claim (result is none) == @waiting_regions().is_empty()
+  claim if result is some(largest) {
+    @waiting_regions().has(largest)
+      and every other in @waiting_regions() { other.point_count() <= largest.point_count() }
+  }
+
+  @waiting.last()?.region
+}
+
+// Lists all the boxes, in the order that a retry would give them.
 pub fn Unexplored.largest_first(self) -> List<Region> {
-  claim result == @regions()
   claim every point: List<Int> { times_held(result, point) == Int(@holds(point)) }
 
-  var regions = @entries.map(entry => entry.region)
-  regions.reverse()
-  regions
+  // With nothing to merge, this saves a copy of every entry.
+  if @aside.is_empty() { return regions_from_last(@waiting) }
+  var entries = @waiting
+  put_back(edit entries, @aside)
+  regions_from_last(entries)
+}
+
+pub fn Unexplored.aside_largest_first(self) -> List<Region> {
+  claim every point: List<Int> { times_held(result, point) == Int(@is_set_aside(point)) }
+
+  var entries = List<Entry>()
+  put_back(edit entries, @aside)
+  regions_from_last(entries)
 }
 
 // Whether any unexplored point matches or beats these scores.
@@ -54,7 +73,8 @@ pub fn Unexplored.reaches(self, scores: [Int]) -> Bool {
     any point: List<Int> { @holds(point) and matches_or_beats(point, scores) }
   }
 
-  @entries.any(entry => entry.region.reaches(scores))
+  @waiting.any(entry => entry.region.reaches(scores))
+    or @aside.any(entry => entry.region.reaches(scores))
 }
 
 pub fn Unexplored.remove_largest(edit self) {
@@ -63,7 +83,7 @@ pub fn Unexplored.remove_largest(edit self) {
     @holds(point) == ((old self).holds(point) and not asked.holds(point))
   }
 
-  _ = @entries.pop()
+  _ = @waiting.pop()
 }
 
 // Removes `least` from the largest box, along with the points there that come before it.
@@ -74,8 +94,8 @@ pub fn Unexplored.remove_up_to(edit self, least: [Int]) {
       == if largest.holds(point) { comes_after(point, least) } else { (old self).holds(point) }
   }
 
-  asked = @entries.pop() else panic("there's a largest box")
-  insert_all(edit @entries, asked.region.parts_after(least))
+  asked = @waiting.pop() else panic("there's a largest box")
+  insert_all(edit @waiting, entries_for(asked.region.parts_after(least)))
 }
 
 // Removes, from every box, the points that these scores match or beat.
@@ -85,39 +105,92 @@ pub fn Unexplored.remove_beaten_by(edit self, scores: [Int]) {
     @holds(point) == ((old self).holds(point) and not matches_or_beats(scores, point))
   }
 
+  claim every point: List<Int> {
+    @is_set_aside(point) == ((old self).is_set_aside(point) and not matches_or_beats(scores, point))
+  }
+
+  // The lists are cut separately, so that no part that's set aside is joined to one that isn't.
+  waiting_parts = cut(edit @waiting, scores)
+  insert_all(edit @waiting, waiting_parts)
+  aside_parts = cut(edit @aside, scores)
+  @aside.append(aside_parts)
+}
+
+pub fn Unexplored.set_largest_aside(edit self) {
+  proved require @largest() is not none
+
+  @aside.push(@waiting.pop() else panic("there's a largest box"))
+}
+
+// Puts back all the boxes that are set aside.
+pub fn Unexplored.retry(edit self) {
+  claim every point: List<Int> {
+    @holds(point) == (old self).holds(point) and not @is_set_aside(point)
+  }
+
+  put_back(edit @waiting, @aside)
+  @aside.clear()
+}
+
+fn entry_for(take region: Region) -> Entry { Entry { volume: region.volume(), region } }
+
+fn entries_for(regions: [Region]) -> List<Entry> { regions.map(region => entry_for(region)) }
+
+fn regions_from_last(entries: [Entry]) -> List<Region> {
+  var regions = entries.map(entry => entry.region)
+  regions.reverse()
+  regions
+}
+
+// Removes the entries that have a point which these scores match or beat, and returns new entries
+// for the rest of their points.
+fn cut(edit entries: List<Entry>, scores: [Int]) -> List<Entry> {
+  proved require have_objectives(entries, scores.size)
+  claim have_objectives(entries, scores.size) and have_objectives(result, scores.size)
+  claim if is_in_order(old entries) { is_in_order(entries) }
+  claim every point: List<Int> {
+    entries_holding(entries, point) + entries_holding(result, point)
+      == if matches_or_beats(scores, point) { 0 } else { entries_holding(old entries, point) }
+  }
+
   var parts = List<Region>()
-  for at, entry in @entries {
-    invariant every part in parts { part.ranges.size == @objective_count }
+  for at, entry in entries {
+    invariant every part in parts { part.ranges.size == scores.size }
     invariant every point: List<Int> {
       times_held(parts, point) + entries_holding(
-        @entries[..at].filter(other => not other.region.is_reached_by(scores)),
+        entries[..at].filter(other => not other.region.is_reached_by(scores)),
         point,
-      ) == if matches_or_beats(scores, point) { 0 } else { entries_holding(@entries[..at], point) }
+      ) == if matches_or_beats(scores, point) { 0 } else { entries_holding(entries[..at], point) }
     }
 
     if entry.region.is_reached_by(scores) { parts.append(entry.region.parts_unbeaten_by(scores)) }
   }
 
-  @entries.retain(entry => not entry.region.is_reached_by(scores))
-  insert_all(edit @entries, joined(parts))
+  entries.retain(entry => not entry.region.is_reached_by(scores))
+  entries_for(joined(parts))
 }
 
-fn entry_for(take region: Region) -> Entry { Entry { volume: region.volume(), region } }
+// Of equally large entries, the one that was set aside first goes last, to be asked about first.
+fn put_back(edit entries: List<Entry>, aside: [Entry]) {
+  proved require is_in_order(entries)
+
+  insert_all(edit entries, aside.reversed())
+}
 
 // A new entry goes after all the earlier ones of its size.
-fn insert_all(edit entries: List<Entry>, regions: [Region]) {
+fn insert_all(edit entries: List<Entry>, take added: List<Entry>) {
   proved require is_in_order(entries)
   claim is_in_order(entries)
-  claim every entry in entries { (old entries).has(entry) or regions.has(entry.region) }
+  claim every entry in entries { (old entries).has(entry) or (old added).has(entry) }
   claim every point: List<Int> {
     entries_holding(entries, point)
-      == entries_holding(old entries, point) + times_held(regions, point)
+      == entries_holding(old entries, point) + entries_holding(old added, point)
   }
 
-  if regions.size <= most_to_insert_singly {
-    for region in regions { insert(edit entries, entry_for(region)) }
+  if added.size <= most_to_insert_singly {
+    for entry in take added { insert(edit entries, entry) }
   } else {
-    for region in regions { entries.push(entry_for(region)) }
+    entries.append(added)
     entries.sort_with((a, b) => a.volume.compare(b.volume) < 0)
   }
 }
@@ -137,12 +210,24 @@ fn insert(edit entries: List<Entry>, take entry: Entry) {
 
 // The claims are written in terms of these definitions, which are never compiled.
 
-pub spec fn Unexplored.holds(self, point: [Int]) -> Bool { entries_holding(@entries, point) > 0 }
+pub spec fn Unexplored.holds(self, point: [Int]) -> Bool {
+  entries_holding(@waiting, point) > 0 or @is_set_aside(point)
+}
 
-pub spec fn Unexplored.regions(self) -> [Region] { @entries.map(entry => entry.region).reversed() }
+pub spec fn Unexplored.is_set_aside(self, point: [Int]) -> Bool {
+  entries_holding(@aside, point) > 0
+}
+
+pub spec fn Unexplored.waiting_regions(self) -> [Region] {
+  @waiting.map(entry => entry.region).reversed()
+}
 
 spec fn entries_holding(entries: [Entry], point: [Int]) -> Int {
   entries.count(entry => entry.region.holds(point))
+}
+
+spec fn have_objectives(entries: [Entry], count: Int) -> Bool {
+  every entry in entries { entry.region.ranges.size == count }
 }
 
 spec fn is_in_order(entries: [Entry]) -> Bool {
