@@ -142,7 +142,7 @@ fn use_laws<Plan: Owned + Copy>(limits: Region, feasible: [List<Int>]) {
 spec fn point_ruled_out_by<Plan: Owned>(reply: Reply<Plan>) -> [Int] {
   match reply.answer {
     :found(solution) => solution.scores
-    :none_exists => reply.request.lowest_corner()
+    :none_exists | :gave_up(_) => reply.request.lowest_corner()
   }
 }
 
@@ -154,6 +154,7 @@ spec fn is_right<Plan: Owned>(reply: Reply<Plan>, feasible: [List<Int>]) -> Bool
       not (reply.request.holds(other) and comes_after(solution.scores, other))
     }
     :none_exists => every other in feasible { not reply.request.holds(other) }
+    :gave_up(best) => if best is some(solution) { feasible.has(solution.scores) } else { true }
   }
 }
 

@@ -13,34 +13,65 @@ fn plain_front(feasible: [List<Int>]) -> List<List<Int>> {
   front
 }
 
-// An explorer, beside a model of it: the points that nothing is known about, and every solution
-// that it was given.
-type Search { explorer: Explorer<Int>, unknown: List<List<Int>>, seen: List<Solution<Int>> }
+// An explorer, beside a model of it: the points that nothing is known about, those of them that are
+// set aside, and every solution that it was given.
+type Search {
+  explorer: Explorer<Int>,
+  unknown: List<List<Int>>,
+  aside: List<List<Int>> = [],
+  seen: List<Solution<Int>> = [],
+}
 
 fn Search.new(limits: Region) -> Search {
-  Search { explorer: Explorer.new(limits.ranges), unknown: points_of(limits), seen: [] }
+  search = Search { explorer: Explorer.new(limits.ranges), unknown: points_of(limits) }
+  search.compare()
+  search
 }
 
 // Gives both of them an answer that's within the open request, and compares them.
 fn Search.answer(edit self, request: Region, answer: Answer<Int>) {
   asked = points_of(request)
   expect not @explorer.is_complete() and asked.all(point => @unknown.has(point))
-  expect @explorer.unexplored().all(region => points_of(region).size <= asked.size)
-  expect @explorer.unexplored().first() == request
-  expect @explorer.unexplored().map(region => -points_of(region).size).is_sorted()
+  expect not asked.any(point => @aside.has(point))
 
-  unknown_before = @unknown.size
+  waiting_before = @unknown.size - @aside.size
   @explorer.answer(request, answer)
   match answer {
     :found(solution) => {
       @unknown.retain(point => not (asked.has(point) and point < solution.scores))
-      @unknown.retain(point => not is_no_worse(solution.scores, point))
-      @seen.push(solution)
+      @see(solution)
     }
     :none_exists => @unknown.retain(point => not asked.has(point))
+    :gave_up(best) => {
+      @aside.extend(asked)
+      if best is some(solution) { @see(solution) }
+    }
   }
 
-  expect points_of_all(@explorer.unexplored()) == @unknown and @unknown.size < unknown_before
+  @aside = @unknown.filter(point => @aside.has(point))
+  expect @unknown.size - @aside.size < waiting_before
+  @compare()
+}
+
+fn Search.see(edit self, solution: Solution<Int>) {
+  @unknown.retain(point => not is_no_worse(solution.scores, point))
+  @seen.push(solution)
+}
+
+fn Search.retry(edit self) {
+  boxes = @explorer.unexplored()
+  @explorer.retry()
+  @aside.clear()
+  expect @explorer.unexplored() == boxes
+  @compare()
+}
+
+fn Search.compare(self) {
+  (boxes, boxes_aside) = (@explorer.unexplored(), @explorer.set_aside())
+  expect points_of_all(boxes) == @unknown and points_of_all(boxes_aside) == @aside
+  expect boxes.map(region => -points_of(region).size).is_sorted()
+  expect boxes_aside == boxes.filter(region => boxes_aside.has(region))
+  expect @explorer.next_request() == boxes.first_where(region => not boxes_aside.has(region))
   expect @explorer.is_complete() == @unknown.is_empty()
 
   front = plain_front(@seen.map(solution => solution.scores))

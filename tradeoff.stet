@@ -19,9 +19,13 @@ pub type Range = region.Range
 pub type Region = region.Region
 pub type Solution<Plan: Owned> = fronts.Solution<Plan>
 
-// What the solver says of a request. Both answers are taken on trust, so a solver that gave up
-// early should give neither.
-pub type Answer<Plan: Owned> = found(Solution<Plan>) | none_exists
+// What the solver says of a request. All of it is taken on trust.
+pub type Answer<Plan: Owned> =
+  // This is the least solution within the request.
+  | found(Solution<Plan>)
+  | none_exists
+  // The solver stopped early, so the request is set aside. `best` needn't be the least.
+  | gave_up(best: Solution<Plan>?)
 
 // Why an answer was rejected. Objectives are numbered from 0.
 pub type Rejection =
@@ -53,25 +57,27 @@ pub fn Explorer.new(limits: [Range]) -> Explorer<Plan> {
   claim result.front().is_empty()
   claim every point: List<Int> {
     result.is_unexplored(point) == Region { ranges: limits }.holds(point)
+      and not result.is_set_aside(point)
   }
 
   Explorer { space: Unexplored.new(Region { ranges: limits }), found: Front.new() }
 }
 
-// Returns the region to search next, or none if the front is complete. The solver has to minimize
-// the first objective within that region, break ties by the second, and so on. The request stays
-// the same until an answer to it is accepted.
+// Returns the region to search next, or none if the front is complete or all the boxes are set
+// aside. The solver has to minimize the first objective within that region, break ties by the
+// second, and so on. The request stays the same until an answer to it is accepted, or a retry.
 pub fn Explorer.next_request(self) -> Region? {
-  claim result == @unexplored().first()
-  claim (result is none) == @unexplored().is_empty()
+  claim if @set_aside().is_empty() { result == @unexplored().first() }
+  claim (result is none) == every other in @unexplored() { @set_aside().has(other) }
   claim if result is some(request) {
-    @unexplored().has(request)
-      and every other in @unexplored() { other.point_count() <= request.point_count() }
+    @unexplored().has(request) and every other in @unexplored() {
+      @set_aside().has(other) or other.point_count() <= request.point_count()
+    }
   }
 
   claim if result is some(request) {
     every point: List<Int> {
-      if request.holds(point) { @is_unexplored(point) }
+      if request.holds(point) { @is_unexplored(point) and not @is_set_aside(point) }
     }
   }
 
@@ -86,14 +92,14 @@ pub fn Explorer.answer(edit self, request: Region, take answer: Answer<Plan>) fa
   // A rejection gives the first thing that's wrong.
   claim (fails :not_the_open_request) == ((old self).next_request() != request)
   claim if fails :wrong_score_count(expected, count) {
-    old answer is :found(given)
+    solution_in(old answer) is some(given)
       and count == given.scores.size
       and expected == request.ranges.size
       and count != expected
   }
 
   claim if fails :outside_limits(objective, score, range) {
-    old answer is :found(given)
+    solution_in(old answer) is some(given)
       and is_first_outside(objective, given.scores, request)
       and score == given.scores[objective]
       and range == request.ranges[objective]
@@ -109,13 +115,24 @@ pub fn Explorer.answer(edit self, request: Region, take answer: Answer<Plan>) fa
     }
   }
 
+  // What's left of the request is set aside if the solver gave up, and nothing else is. What was
+  // set aside stays so, unless it's ruled out.
+  claim if succeeds {
+    every point: List<Int> {
+      @is_set_aside(point)
+        == (@is_unexplored(point)
+          and ((old self).is_set_aside(point)
+            or (old answer is :gave_up(_) and request.holds(point))))
+    }
+  }
+
   // The front gains the solution as it was given, and loses only what that solution beats.
-  claim if succeeds and old answer is :found(given) {
+  claim if succeeds and solution_in(old answer) is some(given) {
     any kept in @front() { identical(kept, given) }
   }
 
   claim every kept in @front() {
-    (old answer is :found(given) and identical(kept, given))
+    (solution_in(old answer) is some(given) and identical(kept, given))
       or any before in (old self).front() { identical(kept, before) }
   }
 
@@ -147,7 +164,28 @@ pub fn Explorer.answer(edit self, request: Region, take answer: Answer<Plan>) fa
       @space.remove_beaten_by(solution.scores)
       @found.add(solution)
     }
+    :gave_up(best) => {
+      if best is some(solution) { check_limits(request, solution.scores) }
+      @space.set_largest_aside()
+      if take best is some(solution) {
+        @space.remove_beaten_by(solution.scores)
+        @found.add(solution)
+      }
+    }
   }
+}
+
+// Puts back all the boxes that are set aside, say to give the solver longer. The request is then
+// the largest box of all, even if another was open.
+pub fn Explorer.retry(edit self) {
+  claim @set_aside().is_empty() and identical(@front(), (old self).front())
+  claim every point: List<Int> {
+    @is_unexplored(point) == (old self).is_unexplored(point) and not @is_set_aside(point)
+  }
+
+  claim if (old self).set_aside().is_empty() { identical(self, old self) }
+
+  @space.retry()
 }
 
 // Returns the solutions that nothing found so far beats, in order of their scores. Until the front
@@ -190,7 +228,8 @@ pub fn Explorer.confirmed_front<Plan: Owned + Copy>(self) -> List<Solution<Plan>
   @front().filter(solution => not @space.reaches(solution.scores))
 }
 
-// Returns the boxes where other compromises might still hide, largest first. They don't overlap.
+// Returns the boxes where other compromises might still hide, largest first. They don't overlap,
+// and include those that are set aside.
 pub fn Explorer.unexplored(self) -> List<Region> {
   claim every point: List<Int> {
     region.times_held(result, point) == Int(@is_unexplored(point))
@@ -203,11 +242,25 @@ pub fn Explorer.unexplored(self) -> List<Region> {
   @space.largest_first()
 }
 
+// Returns the boxes that won't be asked about before a retry, largest first.
+pub fn Explorer.set_aside(self) -> List<Region> {
+  claim every box in result { @unexplored().has(box) }
+  claim every point: List<Int> {
+    region.times_held(result, point) == Int(@is_set_aside(point))
+  }
+
+  claim every j in 0..result.size {
+    every i in 0..j { result[i].point_count() >= result[j].point_count() }
+  }
+
+  @space.aside_largest_first()
+}
+
 // Whether no box remains, so that the front has every compromise within the limits.
 pub fn Explorer.is_complete(self) -> Bool {
   claim result == @unexplored().is_empty()
 
-  @next_request() is none
+  @space.is_empty()
 }
 
 fn check_limits(request: Region, scores: [Int]) fails Rejection {
@@ -229,15 +282,24 @@ fn check_limits(request: Region, scores: [Int]) fails Rejection {
 // Whether this point is in one of the boxes that remain.
 pub spec fn Explorer.is_unexplored(self, point: [Int]) -> Bool { @space.holds(point) }
 
+// Whether this point is in one of the boxes that are set aside.
+pub spec fn Explorer.is_set_aside(self, point: [Int]) -> Bool { @space.is_set_aside(point) }
+
 // Whether a reported solution matches or beats this point.
 pub spec fn Explorer.covers(self, point: [Int]) -> Bool { @found.covers(point) }
 
+// The solution that an answer hands in, whether or not it's the least.
+pub spec fn solution_in<Plan: Owned>(answer: Answer<Plan>) -> Solution<Plan>? {
+  match answer {
+    :found(solution) => solution
+    :none_exists => none
+    :gave_up(best) => best
+  }
+}
+
 // Whether an answer keeps to the request's limits.
 pub spec fn is_within<Plan: Owned>(answer: Answer<Plan>, request: Region) -> Bool {
-  match answer {
-    :found(solution) => request.holds(solution.scores)
-    :none_exists => true
-  }
+  if solution_in(answer) is some(solution) { request.holds(solution.scores) } else { true }
 }
 
 // Whether there's a score for each objective, and this is the first that's outside its range.
@@ -253,10 +315,11 @@ pub spec fn shows_empty<Plan: Owned>(answer: Answer<Plan>, request: Region, poin
   request.holds(point) and match answer {
     :found(solution) => comes_after(solution.scores, point)
     :none_exists => true
+    :gave_up(_) => false
   }
 }
 
 // Whether an answer has a solution that matches or beats this point.
 pub spec fn covers<Plan: Owned>(answer: Answer<Plan>, point: [Int]) -> Bool {
-  answer is :found(solution) and matches_or_beats(solution.scores, point)
+  solution_in(answer) is some(solution) and matches_or_beats(solution.scores, point)
 }

@@ -1,0 +1,100 @@
+// A solver that runs out of time gives up on a request, and the caller retries later.
+
+import ./helpers { box, points_of, points_of_all }
+import ./tradeoff { Answer, Explorer, Range, Region, Rejection, Solution }
+
+const square = box([(0, 9), (0, 9)])
+
+fn solution(scores: [Int]) -> Solution<Text> { Solution { scores, plan: "{scores}" } }
+
+fn scores_of(solutions: [Solution<Text>]) -> List<List<Int>> {
+  solutions.map(solution => solution.scores)
+}
+
+fn sizes_of(regions: [Region]) -> List<Int> { regions.map(region => points_of(region).size) }
+
+// Answers rightly until the requests run out. `feasible` has to be in order.
+fn finish(edit explorer: Explorer<Text>, feasible: [List<Int>]) {
+  while explorer.next_request() is some(request) {
+    explorer.answer(request, match feasible.first_where(scores => request.contains(scores)) {
+      some(scores) => :found(solution(scores))
+      none => :none_exists
+    })
+  }
+}
+
+test "giving up with nothing sets the whole request aside until a retry" {
+  var explorer = Explorer<Text>.new(square.ranges)
+  explorer.answer(square, :gave_up(none))
+  expect explorer.next_request() is none and explorer.front().is_empty()
+  expect not explorer.is_complete()
+  expect explorer.unexplored() == [square] and explorer.set_aside() == [square]
+  expect explorer.answer(square, :none_exists) fails :not_the_open_request
+  expect explorer.answer(square, :gave_up(none)) fails :not_the_open_request
+
+  explorer.retry()
+  expect explorer.set_aside().is_empty() and explorer.next_request() == square
+}
+
+test "a solution that isn't the least hides nothing better" {
+  var explorer = Explorer<Text>.new(square.ranges)
+  explorer.answer(square, :gave_up(solution([5, 5])))
+  expect explorer.front() == [solution([5, 5])] and explorer.confirmed_front().is_empty()
+  expect sizes_of(explorer.set_aside()).sum() == 75 and explorer.next_request() is none
+
+  explorer.retry()
+  finish(edit explorer, [[1, 1], [5, 5]])
+  expect explorer.is_complete() and scores_of(explorer.front()) == [[1, 1]]
+}
+
+const hard_box = box([(1, 9), (3, 9), (0, 5)])
+const next_box = box([(1, 9), (0, 2), (0, 9)])
+
+// Returns a search that has one solution, has given up on `hard_box`, and asks about `next_box`.
+fn partway() -> Explorer<Text> {
+  cube = box([(0, 9), (0, 9), (0, 9)])
+  var explorer = Explorer<Text>.new(cube.ranges)
+  explorer.answer(cube, :found(solution([0, 3, 6])))
+  explorer.answer(hard_box, :gave_up(none))
+  explorer
+}
+
+test "the search goes on with the largest box that isn't set aside" {
+  explorer = partway()
+  expect explorer.next_request() == next_box and explorer.set_aside() == [hard_box]
+  expect sizes_of(explorer.unexplored()) == [378, 270, 36]
+}
+
+test "what a later find leaves of a box stays set aside" {
+  var explorer = partway()
+  explorer.answer(next_box, :found(solution([5, 2, 3])))
+  finish(edit explorer, [])
+  aside = points_of_all(explorer.set_aside())
+  expect aside.size == 273 and aside.all(point => hard_box.contains(point))
+  expect scores_of(explorer.confirmed_front()) == [[0, 3, 6], [5, 2, 3]]
+  expect not explorer.is_complete()
+}
+
+test "a find that beats all that's set aside makes a retry needless" {
+  var explorer = partway()
+  explorer.answer(next_box, :found(solution([1, 2, 0])))
+  expect explorer.set_aside().is_empty()
+  finish(edit explorer, [])
+  expect explorer.is_complete() and scores_of(explorer.front()) == [[0, 3, 6], [1, 2, 0]]
+}
+
+test "a retry replaces the open request with a larger box" {
+  var explorer = partway()
+  explorer.retry()
+  expect explorer.next_request() == hard_box
+  expect explorer.answer(next_box, :none_exists) fails :not_the_open_request
+}
+
+test "with nothing set aside, a retry changes nothing" {
+  var explorer = partway()
+  explorer.retry()
+  before = explorer
+  explorer.retry()
+  expect explorer.unexplored() == before.unexplored() and explorer.front() == before.front()
+  expect explorer.next_request() == before.next_request()
+}
