@@ -5,9 +5,10 @@ pub spec fn matches_or_beats(point: [Int], other: [Int]) -> Bool {
   point.size == other.size and every i in 0..point.size { point[i] <= other[i] }
 }
 
-// Whether `point` is worse than `other` on the first objective where they differ.
+// Whether `point` is worse than `other` on the first objective where they differ. Either may be a
+// floor, with scores for just the first few objectives, and then only those are compared.
 pub spec fn comes_after(point: [Int], other: [Int]) -> Bool {
-  point.size == other.size and any first in 0..point.size {
+  any first in 0..min(point.size, other.size) {
     ties_before(point, other, first) and point[first] > other[first]
   }
 }

@@ -142,19 +142,23 @@ fn use_laws<Plan: Owned + Copy>(limits: Region, feasible: [List<Int>]) {
 spec fn point_ruled_out_by<Plan: Owned>(reply: Reply<Plan>) -> [Int] {
   match reply.answer {
     :found(solution) => solution.scores
-    :none_exists | :gave_up(_) => reply.request.lowest_corner()
+    :none_exists | :gave_up(_, _) => reply.request.lowest_corner()
   }
 }
 
 // The solver's side of the bargain: it returns the least solution within the request, comparing the
-// objectives in order, and says that none exists only if that's so.
+// objectives in order, and says that none exists only if that's so. If it gives up, its solution is
+// a real one, and none within the request comes before its floor.
 spec fn is_right<Plan: Owned>(reply: Reply<Plan>, feasible: [List<Int>]) -> Bool {
   match reply.answer {
     :found(solution) => feasible.has(solution.scores) and every other in feasible {
       not (reply.request.holds(other) and comes_after(solution.scores, other))
     }
     :none_exists => every other in feasible { not reply.request.holds(other) }
-    :gave_up(best) => if best is some(solution) { feasible.has(solution.scores) } else { true }
+    :gave_up(best, floor) => not (best is some(solution) and not feasible.has(solution.scores))
+      and every other in feasible {
+        not (reply.request.holds(other) and comes_after(floor, other))
+      }
   }
 }
 

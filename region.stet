@@ -100,9 +100,9 @@ internal fn Region.parts_unbeaten_by(self, scores: [Int]) -> List<Region> {
 
 // Returns, as separate boxes, the points that come after these scores when the objectives are
 // compared in order. Each box has the points that are worse on one objective, and tie on all of
-// those before it.
+// those before it. There may be scores for just the first few objectives.
 internal fn Region.parts_after(self, scores: [Int]) -> List<Region> {
-  proved require @holds(scores)
+  proved require @allows_floor(scores)
   claim every part in result { part.ranges.size == @ranges.size }
   claim every point: List<Int> {
     times_held(result, point) == Int(@holds(point) and comes_after(point, scores))
@@ -125,6 +125,19 @@ internal fn Region.parts_after(self, scores: [Int]) -> List<Region> {
   }
 
   parts
+}
+
+// Returns, as separate boxes, the points that don't come before this floor.
+internal fn Region.parts_from(self, floor: [Int]) -> List<Region> {
+  proved require @allows_floor(floor)
+  claim every part in result { part.ranges.size == @ranges.size }
+  claim every point: List<Int> {
+    times_held(result, point) == Int(@holds(point) and not comes_after(floor, point))
+  }
+
+  var tied = self
+  for objective, score in floor { tied.ranges[objective] = Range { low: score, high: score } }
+  joined(@parts_after(floor) + [tied])
 }
 
 // Returns the same points in fewer boxes, by joining those that share a whole face. Each box costs
@@ -239,6 +252,12 @@ fn Region.with_range(self, objective: Size, range: Range) -> Region {
 pub spec fn Region.holds(self, point: [Int]) -> Bool {
   point.size == @ranges.size
     and every i in 0..point.size { @ranges[i].low <= point[i] <= @ranges[i].high }
+}
+
+// Whether these are scores for the first few objectives, or for all, and each is within its range.
+pub spec fn Region.allows_floor(self, floor: [Int]) -> Bool {
+  floor.size <= @ranges.size
+    and every i in 0..floor.size { @ranges[i].low <= floor[i] <= @ranges[i].high }
 }
 
 pub spec fn Region.lowest_corner(self) -> [Int] { @ranges.map(range => range.low) }

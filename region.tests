@@ -40,6 +40,23 @@ test "a cut keeps each later point once" (small: SmallBox) {
   }
 }
 
+test "a floor keeps each point that doesn't come before it once" (small: SmallBox) {
+  whole = small.region()
+  points = points_of(whole)
+  size = each(0..=3)
+  for scores in points {
+    floor = scores[..size]
+    expect points_of_all(whole.parts_from(floor)) == points.filter(point => point[..size] >= floor)
+  }
+}
+
+test "a floor doesn't split a box where its scores are the lowest" {
+  cube = box([(0, 9), (0, 9), (0, 9)])
+  size = each(1..=3)
+  expect cube.parts_from([0, 0, 0][..size]) == [cube]
+  expect cube.parts_from([3, 0, 0][..size]) == [box([(3, 9), (0, 9), (0, 9)])]
+}
+
 test "cuts work at the ends of the integers" {
   (least, most) = (Int.min_value(), Int.max_value())
   line = box([(least, most)])

@@ -42,7 +42,8 @@ fn Search.answer(edit self, request: Region, answer: Answer<Int>) {
       @see(solution)
     }
     :none_exists => @unknown.retain(point => not asked.has(point))
-    :gave_up(best) => {
+    :gave_up(best, floor) => {
+      @unknown.retain(point => not (asked.has(point) and point[..floor.size] < floor))
       @aside.extend(asked)
       if best is some(solution) { @see(solution) }
     }

@@ -24,14 +24,19 @@ pub type Answer<Plan: Owned> =
   // This is the least solution within the request.
   | found(Solution<Plan>)
   | none_exists
-  // The solver stopped early, so the request is set aside. `best` needn't be the least.
-  | gave_up(best: Solution<Plan>?)
+  // The solver stopped early, so what's left of the request is set aside. `best` needn't be the
+  // least. `floor` has scores for the first few objectives, or for all, that no solution within the
+  // request comes before. An empty one rules out nothing.
+  | gave_up(best: Solution<Plan>?, floor: List<Int>)
 
 // Why an answer was rejected. Objectives are numbered from 0.
 pub type Rejection =
   | not_the_open_request
   | wrong_score_count(expected: Size, given: Size)
   | outside_limits(objective: Size, score: Int, range: Range)
+  | floor_too_long(objectives: Size, given: Size)
+  | floor_outside_limits(objective: Size, score: Int, range: Range)
+  | solution_before_floor
 
 Rejection is Shown {
   fn text(self) -> Text {
@@ -41,6 +46,13 @@ Rejection is Shown {
         "expected {expected.with_noun("score", "scores")}, but got {given}"
       :outside_limits(objective, score, range) =>
         "objective {objective} is {score}, which is outside {range}"
+      :floor_too_long(objectives, given) => {
+        scores = given.with_noun("score", "scores")
+        "the floor has {scores}, for {objectives.with_noun("objective", "objectives")}"
+      }
+      :floor_outside_limits(objective, score, range) =>
+        "the floor's objective {objective} is {score}, which is outside {range}"
+      :solution_before_floor => "the solution comes before the floor"
     }
   }
 }
@@ -86,7 +98,7 @@ pub fn Explorer.next_request(self) -> Region? {
 
 // Records the solver's answer to the open request. A rejected answer changes nothing.
 pub fn Explorer.answer(edit self, request: Region, take answer: Answer<Plan>) fails Rejection {
-  claim succeeds == ((old self).next_request() == request and is_within(old answer, request))
+  claim succeeds == ((old self).next_request() == request and is_acceptable(old answer, request))
   claim if fails { identical(self, old self) }
 
   // A rejection gives the first thing that's wrong.
@@ -100,9 +112,33 @@ pub fn Explorer.answer(edit self, request: Region, take answer: Answer<Plan>) fa
 
   claim if fails :outside_limits(objective, score, range) {
     solution_in(old answer) is some(given)
+      and given.scores.size == request.ranges.size
       and is_first_outside(objective, given.scores, request)
       and score == given.scores[objective]
       and range == request.ranges[objective]
+  }
+
+  claim if fails :floor_too_long(objectives, count) {
+    is_within(old answer, request)
+      and old answer is :gave_up(_, floor)
+      and count == floor.size
+      and objectives == request.ranges.size
+      and count > objectives
+  }
+
+  claim if fails :floor_outside_limits(objective, score, range) {
+    is_within(old answer, request)
+      and old answer is :gave_up(_, floor)
+      and is_first_outside(objective, floor, request)
+      and score == floor[objective]
+      and range == request.ranges[objective]
+  }
+
+  claim if fails :solution_before_floor {
+    old answer is :gave_up(some(given), floor)
+      and request.holds(given.scores)
+      and request.allows_floor(floor)
+      and comes_after(floor, given.scores)
   }
 
   // An answer takes from the unexplored space just what it rules out.
@@ -122,7 +158,7 @@ pub fn Explorer.answer(edit self, request: Region, take answer: Answer<Plan>) fa
       @is_set_aside(point)
         == (@is_unexplored(point)
           and ((old self).is_set_aside(point)
-            or (old answer is :gave_up(_) and request.holds(point))))
+            or (old answer is :gave_up(_, _) and request.holds(point))))
     }
   }
 
@@ -164,9 +200,14 @@ pub fn Explorer.answer(edit self, request: Region, take answer: Answer<Plan>) fa
       @space.remove_beaten_by(solution.scores)
       @found.add(solution)
     }
-    :gave_up(best) => {
+    :gave_up(best, floor) => {
       if best is some(solution) { check_limits(request, solution.scores) }
-      @space.set_largest_aside()
+      check_floor(request, floor)
+      if best is some(solution) and solution.scores[..floor.size] < floor {
+        fail :solution_before_floor
+      }
+
+      @space.set_largest_aside(floor)
       if take best is some(solution) {
         @space.remove_beaten_by(solution.scores)
         @found.add(solution)
@@ -277,6 +318,16 @@ fn check_limits(request: Region, scores: [Int]) fails Rejection {
   }
 }
 
+fn check_floor(request: Region, floor: [Int]) fails Rejection {
+  claim succeeds == request.allows_floor(floor)
+
+  if floor.size > request.ranges.size { fail :floor_too_long(request.ranges.size, floor.size) }
+  for objective, score in floor {
+    range = request.ranges[objective]
+    if not range.contains(score) { fail :floor_outside_limits(objective, score, range) }
+  }
+}
+
 // The claims are written in terms of these definitions, which are never compiled.
 
 // Whether this point is in one of the boxes that remain.
@@ -293,29 +344,40 @@ pub spec fn solution_in<Plan: Owned>(answer: Answer<Plan>) -> Solution<Plan>? {
   match answer {
     :found(solution) => solution
     :none_exists => none
-    :gave_up(best) => best
+    :gave_up(best, _) => best
   }
 }
 
-// Whether an answer keeps to the request's limits.
+// Whether an answer's solution, if it has one, keeps to the request's limits.
 pub spec fn is_within<Plan: Owned>(answer: Answer<Plan>, request: Region) -> Bool {
   if solution_in(answer) is some(solution) { request.holds(solution.scores) } else { true }
 }
 
-// Whether there's a score for each objective, and this is the first that's outside its range.
+// Whether an answer keeps to the request's limits, and its solution keeps to its floor.
+pub spec fn is_acceptable<Plan: Owned>(answer: Answer<Plan>, request: Region) -> Bool {
+  is_within(answer, request)
+    and if answer is :gave_up(best, floor) {
+      request.allows_floor(floor) and not (best is some(given) and comes_after(floor, given.scores))
+    } else {
+      true
+    }
+}
+
+// Whether there aren't too many scores, and this is the first that's outside its range.
 spec fn is_first_outside(objective: Size, scores: [Int], request: Region) -> Bool {
-  objective < scores.size == request.ranges.size and every i in 0..=objective {
+  objective < scores.size <= request.ranges.size and every i in 0..=objective {
     (request.ranges[i].low <= scores[i] <= request.ranges[i].high) == (i < objective)
   }
 }
 
-// Whether an answer says that there's no solution at this point. A solution says so of the
-// requested points that come before it, since the solver would have preferred any of them.
+// Whether an answer says that there's no solution at this point. A least solution says so of the
+// requested points that come before it, since the solver would have preferred any of them, and so
+// does a floor.
 pub spec fn shows_empty<Plan: Owned>(answer: Answer<Plan>, request: Region, point: [Int]) -> Bool {
   request.holds(point) and match answer {
     :found(solution) => comes_after(solution.scores, point)
     :none_exists => true
-    :gave_up(_) => false
+    :gave_up(_, floor) => comes_after(floor, point)
   }
 }
 

@@ -130,4 +130,8 @@ test "a rejection says what was wrong" {
   expect "{Rejection.wrong_score_count(1, 3)}" == "expected 1 score, but got 3"
   expect "{Rejection.outside_limits(1, 8, Range { low: 0, high: 7 })}"
     == "objective 1 is 8, which is outside 0..=7"
+  expect "{Rejection.floor_too_long(2, 3)}" == "the floor has 3 scores, for 2 objectives"
+  expect "{Rejection.floor_outside_limits(1, -1, Range { low: 0, high: 9 })}"
+    == "the floor's objective 1 is -1, which is outside 0..=9"
+  expect "{Rejection.solution_before_floor}" == "the solution comes before the floor"
 }

@@ -116,10 +116,25 @@ pub fn Unexplored.remove_beaten_by(edit self, scores: [Int]) {
   @aside.append(aside_parts)
 }
 
-pub fn Unexplored.set_largest_aside(edit self) {
-  proved require @largest() is not none
+// Sets the largest box aside, except for the points that come before the floor, which are removed.
+pub fn Unexplored.set_largest_aside(edit self, floor: [Int]) {
+  proved require @largest() is some(largest) and largest.allows_floor(floor)
+  claim (old self).largest() is some(largest) and every point: List<Int> {
+    @holds(point)
+      == ((old self).holds(point) and not (largest.holds(point) and comes_after(floor, point)))
+  }
 
-  @aside.push(@waiting.pop() else panic("there's a largest box"))
+  claim (old self).largest() is some(largest) and every point: List<Int> {
+    @is_set_aside(point)
+      == if largest.holds(point) {
+        not comes_after(floor, point)
+      } else {
+        (old self).is_set_aside(point)
+      }
+  }
+
+  asked = @waiting.pop() else panic("there's a largest box")
+  @aside.append(entries_for(asked.region.parts_from(floor)))
 }
 
 // Puts back all the boxes that are set aside.

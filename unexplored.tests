@@ -1,7 +1,8 @@
 import ./helpers { SmallBox, SmallPoint, box, is_no_worse, points_of, points_of_all }
 
-// The number in up_to picks one of the largest box's points.
-type Change = largest | up_to(u8) | beaten_by(SmallPoint) | set_aside | retry
+// The first number in up_to or set_aside picks one of the largest box's points, and the second says
+// how many of its scores make the floor.
+type Change = largest | up_to(u8) | beaten_by(SmallPoint) | set_aside(u8, u8) | retry
 
 test "the boxes hold what a plain list of points does" (small: SmallBox, changes: List<Change>) {
   var space = Unexplored.new(small.region()), model = points_of(small.region())
@@ -9,7 +10,7 @@ test "the boxes hold what a plain list of points does" (small: SmallBox, changes
   for change in changes {
     asked = space.largest().map(largest => points_of(largest)) else []
     match change {
-      :largest | :up_to(_) | :set_aside if asked.is_empty() => {}
+      :largest | :up_to(_) | :set_aside(_, _) if asked.is_empty() => {}
       :largest => {
         space.remove_largest()
         model.retain(point => not asked.has(point))
@@ -24,9 +25,11 @@ test "the boxes hold what a plain list of points does" (small: SmallBox, changes
         model.retain(point => not is_no_worse(found.list(), point))
         aside.retain(point => not is_no_worse(found.list(), point))
       }
-      :set_aside => {
-        space.set_largest_aside()
-        aside.append(asked)
+      :set_aside(pick, size) => {
+        floor = asked[Int(pick) % asked.size][..Int(size) % 4]
+        space.set_largest_aside(floor)
+        model.retain(point => not asked.has(point) or point[..floor.size] >= floor)
+        aside.append(asked.filter(point => model.has(point)))
       }
       :retry => {
         space.retry()
@@ -62,8 +65,8 @@ test "the parts that a cut leaves side by side become one box" {
 test "a part that's set aside is only joined to others that are" {
   var space = Unexplored.new(box([(0, 9), (0, 2)]))
   insert_all(edit space.waiting, entries_for([box([(0, 9), (3, 5)]), box([(0, 9), (6, 9)])]))
-  space.set_largest_aside()
-  space.set_largest_aside()
+  space.set_largest_aside([])
+  space.set_largest_aside([])
   space.remove_beaten_by([3, 0])
   expect space.aside_largest_first() == [box([(0, 2), (3, 9)])]
   expect space.largest() == box([(0, 2), (0, 2)])
@@ -77,7 +80,7 @@ test "a retry puts equally large boxes back in the order that they had" {
     (0, at % 3),
   ]))))
   before = space.largest_first()
-  for _ in 0..count { space.set_largest_aside() }
+  for _ in 0..count { space.set_largest_aside([]) }
   expect space.largest_first() == before and space.aside_largest_first() == before[..count]
   space.retry()
   expect space.largest_first() == before
