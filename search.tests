@@ -86,19 +86,23 @@ fn scores_of(solutions: [Solution<Int>]) -> List<List<Int>> {
   solutions.map(solution => solution.scores)
 }
 
-// Runs a search with a solver that's right. A solution's plan is its position in `feasible`.
+// A solution's plan is its position in `feasible`.
+fn solution_at(scores: [Int], feasible: [List<Int>]) -> Solution<Int> {
+  Solution { scores, plan: feasible.find(scores) else panic("it's feasible") }
+}
+
+fn solve(request: Region, feasible: [List<Int>]) -> Answer<Int> {
+  least = points_of(request).first_where(point => feasible.has(point)) else return :none_exists
+  :found(solution_at(least, feasible))
+}
+
+// Runs a search with a solver that's right.
 fn check_search(limits: Region, feasible: [List<Int>]) {
   var search = Search.new(limits), requests = 0
   true_front = plain_front(feasible.filter(scores => search.unknown.has(scores)))
   while search.explorer.next_request() is some(request) {
     requests += 1
-    if points_of(request).first_where(point => feasible.has(point)) is some(least) {
-      plan = feasible.find(least) else panic("it's feasible")
-      search.answer(request, :found(Solution { scores: least, plan }))
-    } else {
-      search.answer(request, :none_exists)
-    }
-
+    search.answer(request, solve(request, feasible))
     expect scores_of(search.explorer.confirmed_front()).all(scores => true_front.has(scores))
   }
 
@@ -125,16 +129,20 @@ test "a search finds the front of every problem in a cube of eight points" {
 }
 
 // Leaving out the points with a low total makes the objectives conflict, so the fronts are large.
-test "a search finds large fronts, with up to five objectives" {
-  (objectives, highest) = each((1, 9), (2, 11), (3, 5), (4, 3), (5, 2))
-  var rng = random.new(each(0..4))
-  limits = box(List.filled(objectives, (0, highest)))
-  var feasible = List<List<Int>>()
+fn conflicting_points(limits: Region, seed: Int) -> List<List<Int>> {
+  var rng = random.new(seed), feasible = List<List<Int>>()
+  highest_total = limits.ranges.sum(range => range.high)
   for point in points_of(limits) {
-    if 2 * point.sum() >= objectives * highest and rng.below(3) == 0 { feasible.push(point) }
+    if 2 * point.sum() >= highest_total and rng.below(3) == 0 { feasible.push(point) }
   }
 
-  check_search(limits, feasible)
+  feasible
+}
+
+test "a search finds large fronts, with up to five objectives" {
+  (objectives, highest) = each((1, 9), (2, 11), (3, 5), (4, 3), (5, 2))
+  limits = box(List.filled(objectives, (0, highest)))
+  check_search(limits, conflicting_points(limits, each(0..4)))
 }
 
 test "a search finds compromises at the ends of the integers" {
@@ -207,5 +215,85 @@ test "every series of answers within small limits ends and keeps the rules" {
       next.answer(request, answer)
       unfinished.push(next)
     }
+  }
+}
+
+// Gives up with a solution that's real and a floor that's true, or with either or neither of them.
+fn give_up(request: Region, feasible: [List<Int>], edit rng: random.Rng) -> Answer<Int> {
+  asked = points_of(request)
+  allowed = asked.filter(point => feasible.has(point))
+  true_floors = asked.filter(point => allowed.all(scores => point <= scores))
+  floor = true_floors[rng.below(true_floors.size)][..rng.below(request.ranges.size + 1)]
+  if allowed.is_empty() or rng.below(2) == 0 { return :gave_up(none, floor) }
+  :gave_up(solution_at(allowed[rng.below(allowed.size)], feasible), floor)
+}
+
+// Runs a search with a solver that's truthful but often gives up, and a caller who retries at any
+// time.
+fn check_search_giving_up(limits: Region, feasible: [List<Int>], seed: Int) {
+  var search = Search.new(limits), rng = random.new(seed)
+  true_front = plain_front(feasible.filter(scores => search.unknown.has(scores)))
+  while not search.explorer.is_complete() {
+    if search.explorer.next_request() is none or rng.below(10) == 0 { search.retry() }
+    request = search.explorer.next_request() else panic("a box remains, and it isn't set aside")
+    gives_up = rng.below(3) > 0
+    answer = if gives_up { give_up(request, feasible, edit rng) } else { solve(request, feasible) }
+    search.answer(request, answer)
+
+    reported = scores_of(search.explorer.front())
+    expect true_front.all(scores => reported.has(scores) or search.unknown.has(scores))
+    expect scores_of(search.explorer.confirmed_front()).all(scores => true_front.has(scores))
+  }
+
+  expect scores_of(search.explorer.front()) == true_front
+}
+
+test "giving up loses no compromise within any limits" (
+  limits: SmallBox,
+  feasible: List<SmallPoint>,
+  seed: Int,
+) {
+  check_search_giving_up(limits.region(), feasible.map(point => point.list()), seed)
+}
+
+test "giving up loses nothing from large fronts, with up to five objectives" {
+  (objectives, highest) = each((0, 0), (1, 9), (2, 11), (3, 5), (4, 3), (5, 2))
+  limits = box(List.filled(objectives, (0, highest)))
+  seed = each(0..4)
+  check_search_giving_up(limits, conflicting_points(limits, seed), seed)
+}
+
+// Every answer that the request allows, true or not.
+fn all_answers(request: Region, plan: Int) -> List<Answer<Int>> {
+  asked = points_of(request)
+  var answers: List<Answer<Int>> = [:none_exists], floors = Set<List<Int>>()
+  for scores in asked {
+    answers.push(:found(Solution { scores, plan }))
+    for size in 0..=scores.size { floors.add(scores[..size]) }
+  }
+
+  for floor in floors {
+    answers.push(:gave_up(none, floor))
+    for scores in asked {
+      if scores[..floor.size] >= floor { answers.push(:gave_up(Solution { scores, plan }, floor)) }
+    }
+  }
+
+  answers
+}
+
+test "the requests run out between retries, and keep the rules, whatever the answers" (
+  limits: SmallBox,
+  seed: Int,
+) {
+  var search = Search.new(limits.region()), rng = random.new(seed)
+  for _ in 0..4 {
+    while search.explorer.next_request() is some(request) {
+      answers = all_answers(request, search.seen.size)
+      search.answer(request, answers[rng.below(answers.size)])
+    }
+
+    expect search.aside == search.unknown
+    search.retry()
   }
 }
