@@ -23,15 +23,17 @@ fn replay(limits: Region, replies: [Reply]) -> Explorer<Text> {
   explorer
 }
 
-// Answers the remaining requests. `feasible` has to be in order.
+// `feasible` has to be in order.
+fn right_answer(request: Region, feasible: [List<Int>]) -> Answer<Text> {
+  least = feasible.first_where(scores => request.contains(scores)) else return :none_exists
+  :found(Solution { scores: least, plan: "{least}" })
+}
+
+// Answers the remaining requests.
 fn finish(edit explorer: Explorer<Text>, feasible: [List<Int>]) -> List<Reply> {
   var replies = List<Reply>()
   while explorer.next_request() is some(request) {
-    answer: Answer<Text> = match feasible.first_where(scores => request.contains(scores)) {
-      some(scores) => :found(Solution { scores, plan: "{scores}" })
-      none => :none_exists
-    }
-
+    answer = right_answer(request, feasible)
     explorer.answer(request, answer)
     replies.push(Reply { request, answer })
   }
@@ -90,6 +92,43 @@ test fingerprint {
   6, 2  => (946, "7722d8b625f22696")
   7, 2  => (2623, "21cb1dcf920e3a46")
   8, 1  => (465, "8f675576758c545d")
+}
+
+// Gives up on two requests in three, with or without the greatest solution and a floor that's true.
+fn answer_in_a_hurry(request: Region, feasible: [List<Int>], edit rng: random.Rng) -> Answer<Text> {
+  if rng.below(3) == 0 { return right_answer(request, feasible) }
+  allowed = feasible.filter(scores => request.contains(scores))
+  least = allowed.first() else return :gave_up(none, [])
+  floor = least[..rng.below(least.size + 1)]
+  if rng.below(2) == 0 { return :gave_up(none, floor) }
+  :gave_up(Solution { scores: allowed[allowed.size - 1], plan: "greatest" }, floor)
+}
+
+// The same as `fingerprint`, for searches that give up, and retry both early and when they must.
+fn fingerprint_with_retries(objectives: Size, highest: Int) -> (Int, Text) {
+  limits = box(List.filled(objectives, (0, highest)))
+  var count = 0, hash = sha256.Sha256.new()
+  for seed in 0..10 {
+    feasible = conflicting_points(limits, seed)
+    var explorer = Explorer<Text>.new(limits.ranges), rng = random.new(seed)
+    while not explorer.is_complete() {
+      if explorer.next_request() is none or rng.below(40) == 0 { explorer.retry() }
+      request = explorer.next_request() else panic("a box remains, and it isn't set aside")
+      explorer.answer(request, answer_in_a_hurry(request, feasible, edit rng))
+      count += 1
+      for range in request.ranges { hash.add("{range.low} {range.high} ") }
+    }
+  }
+
+  (count, codec.hex(hash.digest()[..8]))
+}
+
+test fingerprint_with_retries {
+  2, 30 => (490, "6854fb659d66c58e")
+  3, 9  => (1234, "88f7c71c35311999")
+  4, 4  => (1541, "20d058401643334e")
+  5, 3  => (2609, "51a27d27643fe878")
+  6, 2  => (2495, "fdcf30b1a6c1f5c2")
 }
 
 test "a search that's resumed after any answer goes on as it would have" {

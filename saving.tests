@@ -66,3 +66,90 @@ test "JSON that was saved keeps its meaning, even at the ends of the integers" {
 test "a saved range that's backwards is refused, and doesn't panic" {
   expect json.try_decode<Region>(`{"ranges":[{"low":1,"high":0}]}`) is none
 }
+
+// A search that's retried has to be saved with its retries.
+type Step = reply(Reply) | retry
+Step is Json, Bytes
+
+fn take_step(edit explorer: Explorer<Text>, step: Step) {
+  match step {
+    :reply(reply) => explorer.answer(reply.request, reply.answer)
+    :retry => explorer.retry()
+  }
+}
+
+data View {
+  request: Region?,
+  front: List<Solution<Text>>,
+  unexplored: List<Region>,
+  set_aside: List<Region>,
+}
+
+fn view_of(explorer: Explorer<Text>) -> View {
+  View {
+    request: explorer.next_request(),
+    front: explorer.front(),
+    unexplored: explorer.unexplored(),
+    set_aside: explorer.set_aside(),
+  }
+}
+
+const trips: List<Solution<Text>> = [
+  Solution { scores: [30, 9], plan: "bus" },
+  Solution { scores: [80, 6], plan: "car" },
+  Solution { scores: [70, 4], plan: "train" },
+  Solution { scores: [200, 1], plan: "plane" },
+]
+
+fn give_up_with_dearest(request: Region) -> Answer<Text> {
+  allowed = trips.filter(trip => request.contains(trip.scores))
+  dearest = allowed.max_by(trip => trip.scores) else return :none_exists
+  :gave_up(dearest, [])
+}
+
+test "a search whose solver never proves a plan least completes, and resumes after any step" {
+  limits = box([(0, 500), (0, 24)])
+  var explorer = Explorer<Text>.new(limits.ranges), history = List<(Step, View)>()
+  while not explorer.is_complete() {
+    step: Step = match explorer.next_request() {
+      some(request) => :reply(Reply { request, answer: give_up_with_dearest(request) })
+      none => :retry
+    }
+
+    take_step(edit explorer, step)
+    history.push((step, view_of(explorer)))
+  }
+
+  expect explorer.front().map(trip => trip.plan) == ["bus", "train", "plane"]
+
+  is_json = each(true, false)
+  var resumed = Explorer<Text>.new(limits.ranges)
+  for (step, view) in history {
+    loaded = if is_json {
+      json.try_decode<Step>(json.encode(step))
+    } else {
+      bytes.try_decode<Step>(bytes.encode(step))
+    }
+
+    take_step(edit resumed, loaded else panic("it reads back"))
+    expect view_of(resumed) == view
+  }
+}
+
+// Returns how giving up is saved, as JSON and as bytes in hex. Later versions have to read these.
+fn saved_forms(best: Solution<Text>?, floor: [Int]) -> (Text, Text) {
+  reply = Reply { request: box([]), answer: :gave_up(best, floor) }
+  expect json.try_decode<Reply>(json.encode(reply)) == reply
+  expect bytes.try_decode<Reply>(bytes.encode(reply)) == reply
+  (json.encode(reply), codec.hex(bytes.encode(reply)))
+}
+
+test "giving up is saved in a form that doesn't change" {
+  expect saved_forms(none, [])
+    == (`{"request":{"ranges":[]},"answer":{"gave_up":[null,[]]}}`, "8218375f9d81146860c236cce040")
+  expect saved_forms(trips[0], [20, 7])
+    == (
+      `{"request":{"ranges":[]},"answer":{"gave_up":[{"scores":[30,9],"plan":"bus"},[20,7]]}}`,
+      "8218375f9d81146860c236cc82d970f3dc43627573421e09421407",
+    )
+}
