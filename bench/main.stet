@@ -21,8 +21,34 @@ fn measure(objectives: Size, count: Size) {
   )
 }
 
+// Gives up on every third request, and retries when they run out. The time includes the solver's.
+fn measure_giving_up(objectives: Size, count: Size) {
+  start = Clock.monotonic()
+  points = compromises(objectives, count)
+  var explorer = Explorer<Int>.new(limits(objectives)), requests = 0
+  while not explorer.is_complete() {
+    while explorer.next_request() is some(request) {
+      requests += 1
+      explorer.answer(
+        request,
+        if requests % 3 == 0 { :gave_up(none, []) } else { solve(points, request) },
+      )
+    }
+
+    explorer.retry()
+  }
+
+  if explorer.front().map(solution => solution.scores) != points { panic("the front is wrong") }
+  spent = Clock.monotonic() - start
+  Console.print(
+    "giving up, {objectives} objectives, {count} compromises: {requests} requests, {spent.ms()} ms"
+  )
+}
+
 fn main() {
   for (objectives, count) in [(2, 10_000), (3, 10_000), (4, 1000), (5, 300), (6, 100), (8, 60)] {
     measure(objectives, count)
   }
+
+  for (objectives, count) in [(5, 300), (8, 60)] { measure_giving_up(objectives, count) }
 }

@@ -1,6 +1,6 @@
 #!/bin/sh
 # Runs the benchmark's searches at full size, in an optimized build. The benchmark checks each
-# front, and this checks the numbers of requests that README.md gives.
+# front, and this checks the numbers of requests, such as those that README.md gives.
 set -eu
 
 work=$(mktemp -d)
@@ -17,11 +17,21 @@ diff - "$work/counts" <<'END'
 5 objectives, 300 compromises: 35562 requests
 6 objectives, 100 compromises: 36859 requests
 8 objectives, 60 compromises: 173498 requests
+giving up, 5 objectives, 300 compromises: 38701 requests
+giving up, 8 objectives, 60 compromises: 78887 requests
 END
 
-# The last search takes about a second, so this limit leaves room for a much slower machine.
+# This search takes about a second, so this limit leaves room for a much slower machine.
 ms=$(sed -n 's/^8 objectives.*, \([0-9]*\) ms$/\1/p' "$work/output")
 if [ "$ms" -gt 20000 ]; then
   echo "8 objectives took $ms ms"
   exit 1
 fi
+
+# These have to take under 10 seconds, and each takes about a fifth of one.
+for ms in $(sed -n 's/^giving up.*, \([0-9]*\) ms$/\1/p' "$work/output"); do
+  if [ "$ms" -ge 10000 ]; then
+    echo "a search that gives up took $ms ms"
+    exit 1
+  fi
+done
