@@ -7,11 +7,14 @@ import ./tradeoff { Answer, Explorer, Range, Region, shows_empty }
 // Any answer to any request, so that a list of these also has the ones that get rejected.
 pub data Reply<Plan: Owned> { request: Region, answer: Answer<Plan> }
 
+// A caller may retry at any time.
+pub type Step<Plan: Owned> = reply(Reply<Plan>) | retry
+
 // A region shown to be empty is never asked about again, not even one point of it.
 pub fn request_after<Plan: Owned + Copy>(
   edit explorer: Explorer<Plan>,
   first: Reply<Plan>,
-  later: [Reply<Plan>],
+  later: [Step<Plan>],
 ) -> Region? {
   claim if succeeds and result is some(request) {
     every point: List<Int> {
@@ -20,9 +23,31 @@ pub fn request_after<Plan: Owned + Copy>(
   }
 
   explorer.answer(first.request, first.answer)
-  for reply in later {
+  for step in later {
     invariant every point: List<Int> {
       not (explorer.is_unexplored(point) and shows_empty(first.answer, first.request, point))
+    }
+
+    take_step(edit explorer, step) catch _ { continue }
+  }
+
+  explorer.next_request()
+}
+
+// No point that's set aside is asked about before a retry.
+pub fn request_before_retry<Plan: Owned + Copy>(
+  edit explorer: Explorer<Plan>,
+  replies: [Reply<Plan>],
+) -> Region? {
+  claim if result is some(request) {
+    every box in (old explorer).set_aside() {
+      every point: List<Int> { not (request.holds(point) and box.holds(point)) }
+    }
+  }
+
+  for reply in replies {
+    invariant every point: List<Int> {
+      not ((old explorer).is_set_aside(point) and is_waiting(explorer, point))
     }
 
     explorer.answer(reply.request, reply.answer) catch _ { continue }
@@ -31,26 +56,39 @@ pub fn request_after<Plan: Owned + Copy>(
   explorer.next_request()
 }
 
-// A search ends, whatever the solver answers, since each answer that's accepted rules out a point.
-pub fn accepted_count<Plan: Owned + Copy>(limits: Region, replies: [Reply<Plan>]) -> Int {
+// Between retries the requests run out, whatever the solver answers, since each answer that's
+// accepted rules out a point or sets one aside.
+pub fn accepted_count<Plan: Owned + Copy>(
+  limits: Region,
+  earlier: [Step<Plan>],
+  replies: [Reply<Plan>],
+) -> Int {
   claim terminates
   claim result <= limits.point_count()
 
   var explorer = Explorer<Plan>.new(limits.ranges), accepted = 0
-  spec var ruled_out: [List<Int>] = []
+  for step in earlier {
+    invariant every point: List<Int> {
+      if explorer.is_unexplored(point) { limits.holds(point) }
+    }
+
+    take_step(edit explorer, step) catch _ { continue }
+  }
+
+  spec var dealt_with: [List<Int>] = []
   for reply in replies {
-    invariant accepted == ruled_out.size and ruled_out.all_distinct(point => point)
-    invariant every point in ruled_out { limits.holds(point) and not explorer.is_unexplored(point) }
+    invariant accepted == dealt_with.size and dealt_with.all_distinct(point => point)
+    invariant every point in dealt_with { limits.holds(point) and not is_waiting(explorer, point) }
     invariant every point: List<Int> {
       if explorer.is_unexplored(point) { limits.holds(point) }
     }
 
     explorer.answer(reply.request, reply.answer) catch _ { continue }
-    spec ruled_out += [point_ruled_out_by(reply)]
+    spec dealt_with += [point_dealt_with_by(reply)]
     accepted += 1
   }
 
-  proof fit_in(limits, ruled_out)
+  proof fit_in(limits, dealt_with)
   accepted
 }
 
@@ -66,18 +104,21 @@ pub fn call_everything<Plan: Owned + Copy>(
 
   _ = Explorer<Plan>.new(reply.request.ranges)
   _ = (explorer.next_request(), explorer.is_complete(), explorer.unexplored())
-  _ = (explorer.front(), explorer.confirmed_front())
+  _ = (explorer.front(), explorer.confirmed_front(), explorer.set_aside())
   _ = (reply.request.volume(), reply.request.contains(scores))
-  explorer.answer(reply.request, reply.answer)
+  explorer.answer(reply.request, reply.answer) catch _ {}
+  explorer.retry()
 }
 
 // What a search reports, wherever it stops, if the solver is right about the `feasible` scores.
 pub fn search<Plan: Owned + Copy>(
   limits: Region,
   feasible: [List<Int>],
-  replies: [Reply<Plan>],
+  steps: [Step<Plan>],
 ) -> Explorer<Plan> {
-  proved require every reply in replies { is_right(reply, feasible) }
+  proved require every step in steps {
+    if step is :reply(reply) { is_right(reply, feasible) }
+  }
 
   // Only real solutions within the limits are reported.
   claim every solution in result.front() {
@@ -106,7 +147,7 @@ pub fn search<Plan: Owned + Copy>(
   }
 
   var explorer = Explorer<Plan>.new(limits.ranges)
-  for reply in replies {
+  for step in steps {
     invariant every point: List<Int> {
       if explorer.is_unexplored(point) { limits.holds(point) }
     }
@@ -115,7 +156,16 @@ pub fn search<Plan: Owned + Copy>(
       if limits.holds(scores) { explorer.covers(scores) or explorer.is_unexplored(scores) }
     }
 
-    explorer.answer(reply.request, reply.answer) catch _ { continue }
+    take_step(edit explorer, step) catch _ { continue }
+  }
+
+  // No reported solution beats another, so whatever beats one has to be unexplored.
+  prove every solution in explorer.front() {
+    every other in feasible {
+      if explorer.covers(other) and matches_or_beats(other, solution.scores) {
+        other == solution.scores
+      }
+    }
   }
 
   explorer
@@ -134,12 +184,25 @@ data Schedule { steps: List<Text>, hours: Map<Text, F64> }
 fn use_laws<Plan: Owned + Copy>(limits: Region, feasible: [List<Int>]) {
   reply = Reply<Plan> { request: limits, answer: :none_exists }
   var explorer = search<Plan>(limits, feasible, [])
-  _ = accepted_count(limits, [reply])
+  _ = accepted_count(limits, [], [reply])
+  _ = request_before_retry(edit explorer, [reply])
   _ = request_after(edit explorer, reply, [])
   call_everything(edit explorer, reply, [])
 }
 
-spec fn point_ruled_out_by<Plan: Owned>(reply: Reply<Plan>) -> [Int] {
+fn take_step<Plan: Owned + Copy>(edit explorer: Explorer<Plan>, step: Step<Plan>) {
+  match step {
+    :reply(reply) => explorer.answer(reply.request, reply.answer)
+    :retry => explorer.retry()
+  }
+}
+
+// Whether this point may be asked about without a retry.
+spec fn is_waiting<Plan: Owned>(explorer: Explorer<Plan>, point: [Int]) -> Bool {
+  explorer.is_unexplored(point) and not explorer.is_set_aside(point)
+}
+
+spec fn point_dealt_with_by<Plan: Owned>(reply: Reply<Plan>) -> [Int] {
   match reply.answer {
     :found(solution) => solution.scores
     :none_exists | :gave_up(_, _) => reply.request.lowest_corner()

@@ -34,10 +34,17 @@ pub fn Unexplored.is_empty(self) -> Bool { @waiting.is_empty() and @aside.is_emp
 
 // Returns the largest box that isn't set aside.
 pub fn Unexplored.largest(self) -> Region? {
-  claim (result is none) == @waiting_regions().is_empty()
+  claim (result is none) == every region: Region { not @has_waiting(region) }
   claim if result is some(largest) {
-    @waiting_regions().has(largest)
-      and every other in @waiting_regions() { other.point_count() <= largest.point_count() }
+    @has_waiting(largest) and not @has_aside(largest) and every other: Region {
+      if @has_waiting(other) { other.point_count() <= largest.point_count() }
+    }
+  }
+
+  prove if @waiting.last() is some(last) {
+    @has_waiting(last.region)
+      and last.region.holds(last.region.lowest_corner())
+      and entries_holding(@waiting, last.region.lowest_corner()) >= 1
   }
 
   @waiting.last()?.region
@@ -46,6 +53,11 @@ pub fn Unexplored.largest(self) -> Region? {
 // Lists all the boxes, in the order that a retry would give them.
 pub fn Unexplored.largest_first(self) -> List<Region> {
   claim every point: List<Int> { times_held(result, point) == Int(@holds(point)) }
+  claim every region: Region {
+    result.has(region) == (@has_waiting(region) or @has_aside(region))
+  }
+
+  claim is_largest_first(result)
 
   // With nothing to merge, this saves a copy of every entry.
   if @aside.is_empty() { return regions_from_last(@waiting) }
@@ -56,6 +68,8 @@ pub fn Unexplored.largest_first(self) -> List<Region> {
 
 pub fn Unexplored.aside_largest_first(self) -> List<Region> {
   claim every point: List<Int> { times_held(result, point) == Int(@is_set_aside(point)) }
+  claim every region: Region { result.has(region) == @has_aside(region) }
+  claim is_largest_first(result)
 
   var entries = List<Entry>()
   put_back(edit entries, @aside)
@@ -147,11 +161,24 @@ pub fn Unexplored.retry(edit self) {
   @aside.clear()
 }
 
-fn entry_for(take region: Region) -> Entry { Entry { volume: region.volume(), region } }
+fn entry_for(take region: Region) -> Entry {
+  claim result.region == old region
 
-fn entries_for(regions: [Region]) -> List<Entry> { regions.map(region => entry_for(region)) }
+  Entry { volume: region.volume(), region }
+}
+
+fn entries_for(regions: [Region]) -> List<Entry> {
+  claim every entry in result { regions.has(entry.region) }
+  claim every point: List<Int> { entries_holding(result, point) == times_held(regions, point) }
+
+  regions.map(region => entry_for(region))
+}
 
 fn regions_from_last(entries: [Entry]) -> List<Region> {
+  claim every region: Region { result.has(region) == has_region(entries, region) }
+  claim every point: List<Int> { times_held(result, point) == entries_holding(entries, point) }
+  claim if is_in_order(entries) { is_largest_first(result) }
+
   var regions = entries.map(entry => entry.region)
   regions.reverse()
   regions
@@ -196,7 +223,12 @@ fn put_back(edit entries: List<Entry>, aside: [Entry]) {
 fn insert_all(edit entries: List<Entry>, take added: List<Entry>) {
   proved require is_in_order(entries)
   claim is_in_order(entries)
-  claim every entry in entries { (old entries).has(entry) or (old added).has(entry) }
+  claim entries.size == (old entries).size + (old added).size
+  claim every entry: Entry {
+    entries.has(entry) == ((old entries).has(entry) or (old added).has(entry))
+  }
+
+  claim if (old added).is_empty() { identical(entries, old entries) }
   claim every point: List<Int> {
     entries_holding(entries, point)
       == entries_holding(old entries, point) + entries_holding(old added, point)
@@ -213,7 +245,10 @@ fn insert_all(edit entries: List<Entry>, take added: List<Entry>) {
 fn insert(edit entries: List<Entry>, take entry: Entry) {
   proved require is_in_order(entries)
   claim is_in_order(entries)
-  claim every other in entries { other == old entry or (old entries).has(other) }
+  claim every other: Entry {
+    entries.has(other) == (other == old entry or (old entries).has(other))
+  }
+
   claim every point: List<Int> {
     entries_holding(entries, point)
       == entries_holding(old entries, point) + Int((old entry).region.holds(point))
@@ -233,8 +268,18 @@ pub spec fn Unexplored.is_set_aside(self, point: [Int]) -> Bool {
   entries_holding(@aside, point) > 0
 }
 
-pub spec fn Unexplored.waiting_regions(self) -> [Region] {
-  @waiting.map(entry => entry.region).reversed()
+pub spec fn Unexplored.has_waiting(self, region: Region) -> Bool { has_region(@waiting, region) }
+
+pub spec fn Unexplored.has_aside(self, region: Region) -> Bool { has_region(@aside, region) }
+
+spec fn has_region(entries: [Entry], region: Region) -> Bool {
+  any entry in entries { entry.region == region }
+}
+
+spec fn is_largest_first(regions: [Region]) -> Bool {
+  every j in 0..regions.size {
+    every i in 0..j { regions[i].point_count() >= regions[j].point_count() }
+  }
 }
 
 spec fn entries_holding(entries: [Entry], point: [Int]) -> Int {
