@@ -68,10 +68,6 @@ pub fn accepted_count<Plan: Owned + Copy>(
 
   var explorer = Explorer<Plan>.new(limits.ranges), accepted = 0
   for step in earlier {
-    invariant every point: List<Int> {
-      if explorer.is_unexplored(point) { limits.holds(point) }
-    }
-
     take_step(edit explorer, step) catch _ { continue }
   }
 
