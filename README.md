@@ -39,22 +39,79 @@ demo/main.stet has three objectives, and shows a search partway through. Build i
 | Call | What it does |
 |-|-|
 | `Explorer<Plan>.new(limits)` | Starts a search, with a `Range` for each objective. `Plan` is whatever you want back with each solution's scores. |
-| `next_request()` | Returns the `Region` to search, or none if the front is complete. It stays the same until an answer is accepted. |
-| `answer(request, answer)` | Takes `:found(solution)` or `:none_exists`. It fails with a `Rejection` if the request isn't the open one, the number of scores is wrong, or a score is outside the request. |
+| `next_request()` | Returns the `Region` to search, or none if the front is complete or every box is set aside. It stays the same until an answer is accepted or you retry. |
+| `answer(request, answer)` | Takes `:found(solution)`, `:none_exists` or `:gave_up(best, floor)`. It fails with a `Rejection` if the request isn't the open one, the number of scores is wrong, a score is outside the request, or the floor doesn't fit. |
+| `retry()` | Puts back all the boxes that are set aside. The request is then the largest box of all, even if another was open. |
 | `front()` | Returns the solutions that nothing found so far beats, in order of their scores. |
 | `confirmed_front()` | Returns those of them that no later find can beat either. |
-| `unexplored()` | Returns the boxes that remain, largest first. A box's `volume()` is its number of points. |
+| `unexplored()` | Returns the boxes that remain, largest first, including those that are set aside. A box's `volume()` is its number of points. |
+| `set_aside()` | Returns just the boxes that are set aside, largest first. |
 | `is_complete()` | Says whether no box remains. |
 
-You can stop after any answer, and read what's known so far. To resume later, give a new explorer the same limits, and then the same requests and answers in order. You can save them in a record of your own, such as `data Reply is Json, Bytes { request: Region, answer: Answer<Text> }`.
+You can stop after any answer, and read what's known so far. To resume later, give a new explorer the same limits, and then the same requests, answers and retries in order. You can save them in a record of your own, such as `data Reply is Json, Bytes { request: Region, answer: Answer<Text> }`.
 
 ## What your solver has to do
 - Keep each objective `i` between `request.ranges[i].low` and `request.ranges[i].high`. Both ends are included, and the lower one matters too.
 - Minimize the first objective, hold it at that value, minimize the second, and so on. To maximize something, negate it.
-- Answer only when it's sure. The package can't tell that a solution isn't the least, or that `:none_exists` was really a timeout, and either can lose compromises. If the solver gives up, don't answer, and the request stays open. No other box is offered until it's answered.
+- Answer `:found` or `:none_exists` only when it's sure, and otherwise give up. The package can't tell that a solution isn't the least, that `:none_exists` was really a timeout, or that a floor is false, and any of those can lose compromises.
+
+## When the solver runs out of time
+Answer `:gave_up(best, floor)`, with either, both or neither of these:
+- `best` is the solver's best solution so far, or `none`. It needn't be the least. It joins the front as any find does, and shows nothing to be empty.
+- `floor` is what the solver did prove, or `[]`. It has scores for the first few objectives, or for all, that no solution in the request comes before. `[40]` says that none has a first score below 40. `[40, 7]` also says that none has a first score of 40 and a second below 7.
+
+Giving up is rejected if the floor has more scores than there are objectives, if one of them is outside the request's range, or if `best` comes before it. So if your solver's bound on an objective is below that range, end the floor before that objective.
+
+What's left of the request is set aside, and the search goes on with the other boxes. A box that's set aside keeps the front incomplete, and keeps any solution that it could beat unconfirmed. Later finds still cut it, but it isn't asked about until you call `retry()`. So when there's no request, check `is_complete()`.
+
+This loop doubles the solver's time at each retry. It saves each answer and each retry, so that if it's stopped, the next run goes on from the same place with the same time limit.
+```stet
+import io
+import json { Json }
+import team/tradeoff { Answer, Explorer, Range, Region }
+
+// To save the steps as bytes, write `is Bytes`, and use `bytes` in place of `json`.
+type Step = answered(Region, Answer<Text>) | retried
+Step is Json
+
+type Search { explorer: Explorer<Text>, time_limit: Duration }
+
+fn Search.apply(edit self, step: Step) {
+  match step {
+    :answered(request, answer) => @explorer.answer(request, answer)
+    :retried => {
+      @explorer.retry()
+      @time_limit *= 2
+    }
+  }
+}
+
+fn main() {
+  file: Path = "steps.json"
+  limits = [Range { low: 0, high: 500 }, Range { low: 0, high: 24 }]
+  var search = Search { explorer: Explorer.new(limits), time_limit: 10s }
+  var steps = if io.exists(file) { json.decode<List<Step>>(io.read(file)) } else { List<Step>() }
+  for step in steps { search.apply(step) }
+
+  while not search.explorer.is_complete() {
+    step: Step = match search.explorer.next_request() {
+      // Your solver goes here, and gives up when its time runs out.
+      some(request) => :answered(request, solve(request, search.time_limit))
+      none => :retried
+    }
+
+    search.apply(step)  // This comes first, so that a rejected answer isn't saved.
+    steps.push(step)
+    io.save(file, json.encode(steps))
+  }
+
+  for trip in search.explorer.front() { Console.print("{trip.plan}: {trip.scores}") }
+}
+```
+The requests always run out between retries, but this loop only ends once the solver has had long enough for every box. It also rewrites the whole file at each step, so for many thousands of quick requests, save less often.
 
 ## What it costs
-Two objectives take at most one request for each compromise, and one more. With more objectives, the requests grow quickly. These figures are from bench/main.stet, where every solution is a compromise, and leave out the solver's time.
+If the solver never gives up, two objectives take at most one request for each compromise, and one more. With more objectives, the requests grow quickly. These figures are from bench/main.stet, where every solution is a compromise, and leave out the solver's time.
 
 | Objectives | Compromises | Requests | Time in the package |
 |-:|-:|-:|-:|
@@ -72,15 +129,18 @@ Each find is compared with every box and every reported solution, so the package
 ## What's proved
 Whatever the solver answers:
 - No reported solution is matched or beaten on every objective by another reported one, and each is reported just as it was given. `front()` is in order of the scores.
-- No request has even one point that an earlier answer showed to be empty.
-- The front is called complete exactly when no box remains.
-- An answer is accepted exactly when it's for the open request and within its limits. A rejected one changes nothing, and the rejection gives the first thing that's wrong: the request, then the number of scores, then each score in turn.
-- The boxes never overlap, and hold exactly the points that no answer has ruled out. Each has at least one point. `unexplored()` lists them largest first, and the first of them is the request.
+- No request has even one point that an earlier answer showed to be empty, or that has been set aside since the last retry.
+- The front is called complete exactly when no box remains, set aside or not.
+- An answer is accepted exactly when it's for the open request and within its limits, and any floor fits the request and the solution. A rejected one changes nothing, and the rejection gives the first thing that's wrong: the request, then the number of scores, then each score in turn, then the same two for the floor, and last a solution that comes before the floor.
+- The boxes never overlap, and hold exactly the points that no answer has ruled out. Each has at least one point. `unexplored()` lists them largest first.
+- The points that are set aside are exactly those that remain of the requests given up on since the last retry. `set_aside()` lists their boxes largest first, and each is in `unexplored()` too.
+- The request is a largest box of those that aren't set aside, and there's none exactly when they all are. With nothing set aside, it's the first in `unexplored()`.
+- A retry leaves nothing set aside, and changes neither the front nor which points remain. With nothing set aside, it changes nothing.
 - `confirmed_front()` has exactly the reported solutions that no point in a box matches or beats.
-- A search ends: it accepts at most as many answers as its limits have points. Real searches take far fewer, which is only tested.
+- The requests run out: between retries, a search accepts at most as many answers as its limits have points. Real searches take far fewer, which is only tested.
 - None of the calls in the table under "Using it" panics or runs forever, unless the program runs out of memory or stack.
 
-If the solver's answers are right:
+If all that the solver says is true, however often it gives up and whenever you retry:
 - Wherever you stop, each solution within the limits is either matched or beaten by a reported one, or is in one of the boxes.
 - No solution within the limits beats a confirmed one.
 - A complete front has exactly the unbeaten scores within the limits.
@@ -89,11 +149,13 @@ The proofs cover any number of objectives and any scores. They're checked for th
 
 ## What's only tested
 - **How many requests a search takes.** That's the limit for two objectives and the counts in the table above, but not its times.
-- **That an answer's time grows no faster than the number of boxes,** for four to forty objectives.
-- **That saved answers resume a search.** No proof says how the space is split into boxes, or which of two equally large ones is asked about first. replay.tests holds those to a saved search, and to the recorded requests of 70 longer ones. saving.tests reads them back from JSON and from bytes.
+- **That a search with no giving up makes the same requests as in earlier versions.**
+- **That an answer's time grows no faster than the number of boxes,** for four to forty objectives, in searches with no giving up.
+- **That giving up is cheap.** Giving up on every third request, the search with five objectives above has to finish in 10 s. It takes about 0.2 s.
+- **That saved answers and retries resume a search.** No proof says how the space is split into boxes, or which of two equally large ones is asked about first. replay.tests holds those to a saved search, and to the recorded requests of 120 longer ones. saving.tests reads them back from JSON and from bytes, including replies that were saved before a solver could give up.
 - **The order of `confirmed_front()`** before the search is complete, and **the text** of a range, a region or a rejection.
 
-The tests also compare whole searches with a plain model after every answer. They use a solver that's right, for up to five objectives, and solvers whose answers aren't the least, for up to six.
+The tests also compare whole searches with a plain model after every answer. They use a solver that's right, for up to five objectives, and solvers whose answers aren't the least, for up to six. Others give up, truthfully for up to five objectives, and with any solution and floor for three.
 
 ## What's checked at run time
 A `Range` whose `low` is above its `high` is a caller's mistake, and panics where the range is built or changed.

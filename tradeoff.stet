@@ -4,6 +4,8 @@
 //     var explorer = Explorer<Text>.new([Range { low: 0, high: 500 }, Range { low: 0, high: 30 }])
 //     while explorer.next_request() is some(request) { explorer.answer(request, solve(request)) }
 //     for solution in explorer.front() { Console.print("{solution.plan}: {solution.scores}") }
+//
+// If the solver can give up, the requests may run out before the front is complete. See `retry`.
 
 pub module
 
