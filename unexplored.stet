@@ -126,8 +126,10 @@ pub fn Unexplored.remove_beaten_by(edit self, scores: [Int]) {
   // The lists are cut separately, so that no part that's set aside is joined to one that isn't.
   waiting_parts = cut(edit @waiting, scores)
   insert_all(edit @waiting, waiting_parts)
-  aside_parts = cut(edit @aside, scores)
-  @aside.append(aside_parts)
+  if not @aside.is_empty() {
+    aside_parts = cut(edit @aside, scores)
+    @aside.append(aside_parts)
+  }
 }
 
 // Sets the largest box aside, except for the points that come before the floor, which are removed.
@@ -167,11 +169,24 @@ fn entry_for(take region: Region) -> Entry {
   Entry { volume: region.volume(), region }
 }
 
-fn entries_for(regions: [Region]) -> List<Entry> {
-  claim every entry in result { regions.has(entry.region) }
-  claim every point: List<Int> { entries_holding(result, point) == times_held(regions, point) }
+fn entries_for(take regions: List<Region>) -> List<Entry> {
+  claim every entry in result { (old regions).has(entry.region) }
+  claim every point: List<Int> {
+    entries_holding(result, point) == times_held(old regions, point)
+  }
 
-  regions.map(region => entry_for(region))
+  // Unlike `map`, this moves each region and doesn't copy it.
+  var entries = List<Entry>()
+  entries.reserve(regions.size)
+  for at, region in take regions {
+    invariant every point: List<Int> {
+      entries_holding(entries, point) == times_held((old regions)[..at], point)
+    }
+
+    entries.push(entry_for(region))
+  }
+
+  entries
 }
 
 fn regions_from_last(entries: [Entry]) -> List<Region> {
