@@ -1,5 +1,6 @@
 // The solutions that nothing found so far has beaten.
 
+import hint
 import ./points { matches_or_beats }
 
 // One of the solver's solutions. `plan` is whatever the caller wants back with the scores.
@@ -32,6 +33,8 @@ pub fn Front.add(edit self, take solution: Solution<Plan>) {
     @covers(point) == ((old self).covers(point) or matches_or_beats((old solution).scores, point))
   }
 
+  // Inlined into a caller's loop, the pass below runs short of registers and is up to 30% slower.
+  hint.no_inline()
   @solutions.retain(other => not is_as_good(solution.scores, other.scores))
   at = @solutions.partition_point(other => other.scores < solution.scores)
   @solutions.insert(at, solution)

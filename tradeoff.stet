@@ -183,8 +183,11 @@ pub fn Explorer.answer(edit self, request: Region, take answer: Answer<Plan>) fa
   // Without this, an answer that arrived twice would rule out a box that nobody had searched.
   if @next_request() != request { fail :not_the_open_request }
 
-  match take answer {
-    :none_exists => @space.remove_largest()
+  handed_in: Solution<Plan>? = match take answer {
+    :none_exists => {
+      @space.remove_largest()
+      none
+    }
     :found(solution) => {
       check_limits(request, solution.scores)
       @space.remove_up_to(solution.scores)
@@ -199,8 +202,7 @@ pub fn Explorer.answer(edit self, request: Region, take answer: Answer<Plan>) fa
         are_ordered(point, solution.scores)
       }
 
-      @space.remove_beaten_by(solution.scores)
-      @found.add(solution)
+      solution
     }
     :gave_up(best, floor) => {
       if best is some(solution) { check_limits(request, solution.scores) }
@@ -210,11 +212,13 @@ pub fn Explorer.answer(edit self, request: Region, take answer: Answer<Plan>) fa
       }
 
       @space.set_largest_aside(floor)
-      if take best is some(solution) {
-        @space.remove_beaten_by(solution.scores)
-        @found.add(solution)
-      }
+      best
     }
+  }
+
+  if take handed_in is some(solution) {
+    @space.remove_beaten_by(solution.scores)
+    @found.add(solution)
   }
 }
 

@@ -210,20 +210,35 @@ fn cut(edit entries: List<Entry>, scores: [Int]) -> List<Entry> {
       == if matches_or_beats(scores, point) { 0 } else { entries_holding(old entries, point) }
   }
 
-  var parts = List<Region>()
-  for at, entry in entries {
+  // Most of a find's time goes on this pass, so it tests each entry only once.
+  var parts = List<Region>(), kept = 0
+  for at in 0..entries.size {
+    invariant kept <= at and entries.size == (old entries).size
+    invariant entries[at..] == (old entries)[at..]
+    invariant entries[..kept]
+      == (old entries)[..at].filter(other => not other.region.is_reached_by(scores))
     invariant every part in parts { part.ranges.size == scores.size }
     invariant every point: List<Int> {
       times_held(parts, point) + entries_holding(
-        entries[..at].filter(other => not other.region.is_reached_by(scores)),
+        (old entries)[..at].filter(other => not other.region.is_reached_by(scores)),
         point,
-      ) == if matches_or_beats(scores, point) { 0 } else { entries_holding(entries[..at], point) }
+      )
+        == if matches_or_beats(scores, point) {
+          0
+        } else {
+          entries_holding((old entries)[..at], point)
+        }
     }
 
-    if entry.region.is_reached_by(scores) { parts.append(entry.region.parts_unbeaten_by(scores)) }
+    if entries[at].region.is_reached_by(scores) {
+      parts.append(entries[at].region.parts_unbeaten_by(scores))
+    } else {
+      if kept < at { entries.swap(kept, at) }
+      kept += 1
+    }
   }
 
-  entries.retain(entry => not entry.region.is_reached_by(scores))
+  entries.truncate(kept)
   entries_for(joined(parts))
 }
 
