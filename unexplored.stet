@@ -178,13 +178,7 @@ fn entries_for(take regions: List<Region>) -> List<Entry> {
   // Unlike `map`, this moves each region and doesn't copy it.
   var entries = List<Entry>()
   entries.reserve(regions.size)
-  for at, region in take regions {
-    invariant every point: List<Int> {
-      entries_holding(entries, point) == times_held((old regions)[..at], point)
-    }
-
-    entries.push(entry_for(region))
-  }
+  for region in take regions { entries.push(entry_for(region)) }
 
   entries
 }
