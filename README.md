@@ -115,7 +115,7 @@ If the solver never gives up, two objectives take at most one request for each c
 
 | Objectives | Compromises | Requests | Time in the package |
 |-:|-:|-:|-:|
-| 2 | 10,000 | 10,001 | 0.1 s |
+| 2 | 10,000 | 10,001 | 0.01 s |
 | 3 | 10,000 | 38,901 | 4 s |
 | 4 | 1,000 | 20,209 | 0.4 s |
 | 5 | 300 | 35,562 | 0.3 s |
@@ -124,7 +124,7 @@ If the solver never gives up, two objectives take at most one request for each c
 
 With three or more objectives, beaten solutions cost requests too, so a small front doesn't mean a short search. While the solution that beats them waits in a small box, the solver may be asked to find thousands of them in larger ones. If you stop early, most of `front()` can be such solutions, so rely on `confirmed_front()`.
 
-Each find is compared with every box and every reported solution, so the package's time grows with the square of the finds. Three objectives with 30,000 compromises take about 40 s.
+Each find is compared with every box and every reported solution that comes after it, so with three or more objectives the package's time grows with the square of the finds. Three objectives with 30,000 compromises take about 40 s.
 
 ## What's proved
 Whatever the solver answers:

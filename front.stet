@@ -1,6 +1,5 @@
 // The solutions that nothing found so far has beaten.
 
-import hint
 import ./points { matches_or_beats }
 
 // One of the solver's solutions. `plan` is whatever the caller wants back with the scores.
@@ -33,11 +32,17 @@ pub fn Front.add(edit self, take solution: Solution<Plan>) {
     @covers(point) == ((old self).covers(point) or matches_or_beats((old solution).scores, point))
   }
 
-  // Inlined into a caller's loop, the pass below runs short of registers and is up to 30% slower.
-  hint.no_inline()
-  @solutions.retain(other => not is_as_good(solution.scores, other.scores))
+  // A solution can only beat those that come after it.
   at = @solutions.partition_point(other => other.scores < solution.scores)
-  @solutions.insert(at, solution)
+  prove every other in @solutions[..at] { other.scores < solution.scores }
+  prove every other in @solutions[..at] { not matches_or_beats(solution.scores, other.scores) }
+  prove every other in @solutions[at..] { solution.scores < other.scores }
+  var later = @solutions.split_off(at)
+  later.retain(other => not is_as_good(solution.scores, other.scores))
+  prove every other in later { solution.scores < other.scores }
+
+  @solutions.push(solution)
+  @solutions.append(later)
 }
 
 // Whether `scores` is at least as good as `other` on every objective.
