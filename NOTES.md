@@ -6,14 +6,16 @@ None.
 ## Rules that always hold
 1. No reported solution is matched or beaten on every objective by another. "Unbeaten" means by what's been found so far, so a solution leaves the front when a later find beats it.
 2. A region shown to be empty is never asked about again, not even one point of it. That includes what a least solution or a floor shows to be empty.
-3. The front is called complete only when no box remains. A box that's set aside still remains.
+3. The front is called complete only when no box remains. A box that's set aside still remains. "Complete" and "confirmed" speak of the present limits, so widening can take either away.
 4. An answer outside the requested limits is rejected, and changes nothing. So is giving up with a floor that has too many scores or one outside the request, or with a solution that comes before its floor.
-5. No compromise is lost, even by giving up: if all that the solver says is true, each solution within the limits is either matched or beaten by a reported one, or is still in a box. Giving up shows nothing to be empty but the request's points that come before the floor.
-6. The next request is always for the largest box that isn't set aside.
-7. Between retries the requests run out, whatever the solver answers.
-8. The same limits, answers and retries always give the same requests, even after a change to the package, so that saved ones still read back and resume a search.
-9. No point that's set aside is asked about before a retry. What a later find leaves of such a box stays set aside.
-10. A search in which the solver never gives up pays nothing for that option, in requests or in time.
+5. No compromise is lost, even by giving up or widening: if all that the solver says is true, each solution within the present limits is either matched or beaten by a reported one, or is still in a box. Giving up shows nothing to be empty but the request's points that come before the floor.
+6. The next request is always for the largest box that isn't set aside, even if another was open before a retry or a widening.
+7. Between retries the requests run out, whatever the solver answers, unless the caller keeps widening the limits.
+8. The same first limits, answers, retries and widenings always give the same requests, even after a change to the package, so that saved ones still read back and resume a search.
+9. No point that's set aside is asked about before a retry. What a later find leaves of such a box stays set aside. Widening isn't a retry, and sets nothing more aside.
+10. A search in which the solver never gives up pays nothing for that option, in requests or in time. The same goes for one that's never widened.
+11. The limits only grow. A widening is rejected, and changes nothing, if the number of ranges is wrong, or else if a range doesn't include the present one. The reason names the first such objective.
+12. Widening leaves the front as it is, and giving the present limits again changes nothing.
 
 ## Other rules
 - The largest box is the one with the most whole-number points, so the units of the objectives and the width of their limits affect the order of the requests, though not the complete front's scores.
