@@ -6,6 +6,14 @@ pub fn box(ends: [(Int, Int)]) -> Region {
   Region { ranges: ends.map(((low, high)) => Range { low, high }) }
 }
 
+// The smallest box that includes both of these.
+pub fn box_around(region: Region, other: Region) -> Region {
+  box(List.filled_by(region.ranges.size, at => {
+    (a, b) = (region.ranges[at], other.ranges[at])
+    (min(a.low, b.low), max(a.high, b.high))
+  }))
+}
+
 // Lists every point of a small region.
 pub fn points_of(region: Region) -> List<List<Int>> {
   var points: List<List<Int>> = [[]]

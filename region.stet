@@ -140,6 +140,32 @@ internal fn Region.parts_from(self, floor: [Int]) -> List<Region> {
   joined(@parts_after(floor) + [tied])
 }
 
+// Returns, as separate boxes, the points that aren't in `inner`. Each box has the points that are
+// below or above it on one objective, and within it on all of those before.
+internal fn Region.parts_outside(self, inner: Region) -> List<Region> {
+  proved require @includes(inner)
+  claim every part in result { part.ranges.size == @ranges.size }
+  claim every point: List<Int> {
+    times_held(result, point) == Int(@holds(point) and not inner.holds(point))
+  }
+
+  var parts = List<Region>(), rest = self
+  for objective, kept in inner.ranges {
+    range = @ranges[objective]
+    if range.low < kept.low {
+      parts.push(rest.with_range(objective, Range { low: range.low, high: kept.low - 1 }))
+    }
+
+    if kept.high < range.high {
+      parts.push(rest.with_range(objective, Range { low: kept.high + 1, high: range.high }))
+    }
+
+    rest.ranges[objective] = kept
+  }
+
+  parts
+}
+
 // Returns the same points in fewer boxes, by joining those that share a whole face. Each box costs
 // the solver at least one request, and cuts leave many thin ones side by side. If boxes overlap,
 // some joins may be missed.
@@ -258,6 +284,13 @@ pub spec fn Region.holds(self, point: [Int]) -> Bool {
 pub spec fn Region.allows_floor(self, floor: [Int]) -> Bool {
   floor.size <= @ranges.size
     and every i in 0..floor.size { @ranges[i].low <= floor[i] <= @ranges[i].high }
+}
+
+// Whether there are as many ranges, and each includes the other region's.
+pub spec fn Region.includes(self, other: Region) -> Bool {
+  @ranges.size == other.ranges.size and every i in 0..@ranges.size {
+    @ranges[i].low <= other.ranges[i].low and other.ranges[i].high <= @ranges[i].high
+  }
 }
 
 pub spec fn Region.lowest_corner(self) -> [Int] { @ranges.map(range => range.low) }

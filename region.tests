@@ -1,5 +1,5 @@
 import random
-import ./helpers { SmallBox, SmallPoint, box, is_no_worse, points_of, points_of_all }
+import ./helpers { SmallBox, SmallPoint, box, box_around, is_no_worse, points_of, points_of_all }
 
 expect "{box([(-3, 4), (7, 7)])}" == "-3..=4 x 7..=7"
 
@@ -57,12 +57,25 @@ test "a floor doesn't split a box where its scores are the lowest" {
   expect cube.parts_from([3, 0, 0][..size]) == [box([(3, 9), (0, 9), (0, 9)])]
 }
 
+expect box([(0, 11), (-2, 9)]).parts_outside(box([(0, 9), (0, 9)]))
+  == [box([(10, 11), (-2, 9)]), box([(0, 9), (-2, -1)])]
+
+test "a cut keeps each point outside an inner box once" (small: SmallBox, other: SmallBox) {
+  inner = small.region()
+  whole = box_around(inner, other.region())
+  outside = points_of(whole).filter(point => not inner.contains(point))
+  expect points_of_all(whole.parts_outside(inner)) == outside
+}
+
 test "cuts work at the ends of the integers" {
   (least, most) = (Int.min_value(), Int.max_value())
   line = box([(least, most)])
   expect line.parts_unbeaten_by([least]).is_empty() and line.parts_after([most]).is_empty()
   expect line.parts_unbeaten_by([most]) == [box([(least, most - 1)])]
   expect line.parts_after([least]) == [box([(least + 1, most)])]
+  expect line.parts_outside(line).is_empty()
+  expect line.parts_outside(box([(least + 1, most - 1)]))
+    == [box([(least, least)]), box([(most, most)])]
 }
 
 test "boxes are joined for as long as any two share a whole face" {
