@@ -71,6 +71,14 @@ internal fn Region.reaches(self, scores: [Int]) -> Bool {
   every i, range in @ranges { range.low <= scores[i] }
 }
 
+// Returns these scores, with any that's below its range raised to that range's lower end. They
+// match or beat the same points of the region as before.
+internal fn Region.raised(self, scores: [Int]) -> List<Int> {
+  require scores.size == @ranges.size
+
+  List.filled_by(scores.size, i => max(scores[i], @ranges[i].low))
+}
+
 // Cuts away the points that these scores match or beat, and returns the rest as separate boxes.
 // Each box has the points that are better on one objective, and on none of those before it.
 internal fn Region.parts_unbeaten_by(self, scores: [Int]) -> List<Region> {

@@ -163,6 +163,29 @@ pub fn Unexplored.retry(edit self) {
   @aside.clear()
 }
 
+// Adds the points of a new box that none of the `found` scores matches or beats.
+pub fn Unexplored.add_unbeaten(edit self, room: Region, found: [List<Int>]) {
+  proved require room.ranges.size == @objective_count
+  proved require every scores in found { scores.size == @objective_count }
+  proved require every point: List<Int> { not (room.holds(point) and @holds(point)) }
+  claim every point: List<Int> {
+    @holds(point)
+      == ((old self).holds(point)
+        or (room.holds(point) and not any scores in found { matches_or_beats(scores, point) }))
+  }
+
+  // One solution may beat all of the room that another does. This order puts it first, so that the
+  // other cuts nothing. The front's own order can cost the solver three times as many requests.
+  in_order = found.sorted_by(scores => room.raised(scores))
+  var entries: List<Entry> = [entry_for(room)]
+  for scores in in_order {
+    parts = cut(edit entries, scores)
+    entries.append(parts)
+  }
+
+  insert_all(edit @waiting, entries)
+}
+
 fn entry_for(take region: Region) -> Entry {
   claim result.region == old region
 

@@ -46,6 +46,23 @@ test "the boxes hold what a plain list of points does" (small: SmallBox, changes
   }
 }
 
+test "a box that's added keeps just the points that nothing found matches or beats" (
+  small: SmallBox,
+  points: List<SmallPoint>,
+) {
+  (first, found) = (box([(3, 4), (0, 1), (0, 1)]), points.map(point => point.list()))
+  var space = Unexplored.new(first)
+  space.set_largest_aside([])
+  space.add_unbeaten(small.region(), found)
+
+  unbeaten =
+    points_of(small.region()).filter(point => not found.any(scores => is_no_worse(scores, point)))
+  regions = space.largest_first()
+  expect points_of_all(regions) == unbeaten + points_of(first)
+  expect regions.map(region => -points_of(region).size).is_sorted()
+  expect space.aside_largest_first() == [first]
+}
+
 test "of two huge boxes that differ by one point, the larger comes first" {
   huge = 1 << 62
   for (first, second) in [(huge + 1, huge), (huge, huge + 1)] {
