@@ -6,6 +6,7 @@
 //     for solution in explorer.front() { Console.print("{solution.plan}: {solution.scores}") }
 //
 // If the solver can give up, the requests may run out before the front is complete. See `retry`.
+// To raise a limit without starting again, see `widen`.
 
 pub module
 
@@ -59,27 +60,57 @@ Rejection is Shown {
   }
 }
 
+// Why a widening was rejected. Objectives are numbered from 0.
+pub type WideningRejection =
+  | wrong_range_count(expected: Size, given: Size)
+  | range_too_narrow(objective: Size, present: Range)
+
+WideningRejection is Shown {
+  fn text(self) -> Text {
+    match self {
+      :wrong_range_count(expected, given) => {
+        ranges = given.with_noun("range was", "ranges were")
+        "{ranges} given, and {expected.with_noun("was", "were")} expected"
+      }
+      :range_too_narrow(objective, present) =>
+        "objective {objective}'s range doesn't include {present}"
+    }
+  }
+}
+
 // One search for a front. `Plan` is the caller's own description of a solution.
-pub type Explorer<Plan: Owned> { space: Unexplored, found: Front<Plan> }
+pub type Explorer<Plan: Owned> { whole: Region, space: Unexplored, found: Front<Plan> }
+  claim @whole.ranges.size == @space.objective_count
   claim every solution in @found.solutions { solution.scores.size == @space.objective_count }
+
+  // The boxes keep within the limits, so the room that a widening adds overlaps none of them.
+  claim every point: List<Int> {
+    if @space.holds(point) { @whole.holds(point) }
+  }
 
   // No box has a point that's already matched or beaten, so every find belongs on the front.
   claim every point: List<Int> { not (@space.holds(point) and @found.covers(point)) }
 
-// Starts a search within these limits, one for each objective. Nothing outside them is looked for.
+// Starts a search within these limits, one for each objective. Nothing outside them is looked for,
+// unless they're widened.
 pub fn Explorer.new(limits: [Range]) -> Explorer<Plan> {
-  claim result.front().is_empty()
+  claim result.front().is_empty() and result.limits() == limits
   claim every point: List<Int> {
     result.is_unexplored(point) == Region { ranges: limits }.holds(point)
       and not result.is_set_aside(point)
   }
 
-  Explorer { space: Unexplored.new(Region { ranges: limits }), found: Front.new() }
+  whole = Region { ranges: limits }
+  Explorer { whole, space: Unexplored.new(whole), found: Front.new() }
 }
+
+// Returns the present limits, one for each objective.
+pub fn Explorer.limits(self) -> [Range] { @whole.ranges }
 
 // Returns the region to search next, or none if the front is complete or all the boxes are set
 // aside. The solver has to minimize the first objective within that region, break ties by the
-// second, and so on. The request stays the same until an answer to it is accepted, or a retry.
+// second, and so on. The request stays the same until an answer to it is accepted, or until a
+// retry or a widening.
 pub fn Explorer.next_request(self) -> Region? {
   claim if @set_aside().is_empty() { result == @unexplored().first() }
   claim (result is none) == every other in @unexplored() { @set_aside().has(other) }
@@ -102,6 +133,7 @@ pub fn Explorer.next_request(self) -> Region? {
 pub fn Explorer.answer(edit self, request: Region, take answer: Answer<Plan>) fails Rejection {
   claim succeeds == ((old self).next_request() == request and is_acceptable(old answer, request))
   claim if fails { identical(self, old self) }
+  claim @limits() == (old self).limits()
 
   // A rejection gives the first thing that's wrong.
   claim (fails :not_the_open_request) == ((old self).next_request() != request)
@@ -226,6 +258,7 @@ pub fn Explorer.answer(edit self, request: Region, take answer: Answer<Plan>) fa
 // the largest box of all, even if another was open.
 pub fn Explorer.retry(edit self) {
   claim @set_aside().is_empty() and identical(@front(), (old self).front())
+  claim @limits() == (old self).limits()
   claim every point: List<Int> {
     @is_unexplored(point) == (old self).is_unexplored(point) and not @is_set_aside(point)
   }
@@ -235,8 +268,51 @@ pub fn Explorer.retry(edit self) {
   @space.retry()
 }
 
+// Goes on within wider limits, one for each objective, each of which has to include the present
+// one. The request is then the largest box that isn't set aside, even if another was open. A
+// rejected widening changes nothing.
+pub fn Explorer.widen(edit self, limits: [Range]) fails WideningRejection {
+  spec wider = Region { ranges: limits }
+  spec present = Region { ranges: (old self).limits() }
+
+  claim succeeds == wider.includes(present)
+  claim if fails or wider == present { identical(self, old self) }
+
+  // A rejection gives the first thing that's wrong.
+  claim if fails :wrong_range_count(expected, given) {
+    expected == present.ranges.size and given == limits.size and given != expected
+  }
+
+  claim if fails :range_too_narrow(objective, range) {
+    objective < limits.size == present.ranges.size
+      and range == present.ranges[objective]
+      and every i in 0..=objective {
+        (limits[i].low <= present.ranges[i].low and present.ranges[i].high <= limits[i].high)
+          == (i < objective)
+      }
+  }
+
+  // The unexplored space gains just the added room that no reported solution matches or beats.
+  claim if succeeds {
+    @limits() == limits and every point: List<Int> {
+      @is_unexplored(point)
+        == ((old self).is_unexplored(point)
+          or (wider.holds(point) and not present.holds(point) and not @covers(point)))
+    }
+  }
+
+  claim identical(@front(), (old self).front()) and @set_aside() == (old self).set_aside()
+  claim every point: List<Int> { @is_set_aside(point) == (old self).is_set_aside(point) }
+
+  check_widening(@whole.ranges, limits)
+  whole = Region { ranges: limits }
+  found = @found.solutions.map(solution => solution.scores)
+  for room in whole.parts_outside(@whole) { @space.add_unbeaten(room, found) }
+  @whole = whole
+}
+
 // Returns the solutions that nothing found so far beats, in order of their scores. Until the front
-// is complete, a later find may still beat some of them.
+// is complete, or after a widening, a later find may still beat some of them.
 pub fn Explorer.front(self) -> [Solution<Plan>] {
   claim every i, solution in result {
     every j, other in result {
@@ -251,7 +327,8 @@ pub fn Explorer.front(self) -> [Solution<Plan>] {
   @found.solutions
 }
 
-// Returns the part of the front that no later find can beat, for a caller who stops early.
+// Returns the part of the front that no later find within the present limits can beat, for a caller
+// who stops early.
 pub fn Explorer.confirmed_front<Plan: Owned + Copy>(self) -> List<Solution<Plan>> {
   claim every solution in result {
     any reported in @front() { identical(solution, reported) }
@@ -303,7 +380,7 @@ pub fn Explorer.set_aside(self) -> List<Region> {
   @space.aside_largest_first()
 }
 
-// Whether no box remains, so that the front has every compromise within the limits.
+// Whether no box remains, so that the front has every compromise within the present limits.
 pub fn Explorer.is_complete(self) -> Bool {
   claim result == @unexplored().is_empty()
 
@@ -331,6 +408,15 @@ fn check_floor(request: Region, floor: [Int]) fails Rejection {
   for objective, score in floor {
     range = request.ranges[objective]
     if not range.contains(score) { fail :floor_outside_limits(objective, score, range) }
+  }
+}
+
+fn check_widening(present: [Range], limits: [Range]) fails WideningRejection {
+  if limits.size != present.size { fail :wrong_range_count(present.size, limits.size) }
+  for objective, range in present {
+    if not (limits[objective].contains(range.low) and limits[objective].contains(range.high)) {
+      fail :range_too_narrow(objective, range)
+    }
   }
 }
 

@@ -1,0 +1,165 @@
+// A caller widens the limits, and the search goes on.
+
+import big
+import ./helpers { box }
+import ./tradeoff { Answer, Explorer, Range, Region, Solution, WideningRejection }
+
+const square = box([(0, 9), (0, 9)])
+
+fn solution(scores: [Int]) -> Solution<Text> { Solution { scores, plan: "{scores}" } }
+
+fn scores_of(solutions: [Solution<Text>]) -> List<List<Int>> {
+  solutions.map(solution => solution.scores)
+}
+
+fn points_left(explorer: Explorer<Text>) -> big.Integer {
+  var total = big.Integer.from_int(0)
+  for region in explorer.unexplored() { total = total.add(region.volume()) }
+  total
+}
+
+// Answers rightly until the requests run out.
+fn finish(edit explorer: Explorer<Text>, feasible: [List<Int>]) {
+  while explorer.next_request() is some(request) {
+    explorer.answer(request, match feasible.filter(scores => request.contains(scores)).min() {
+      some(scores) => :found(solution(scores))
+      none => :none_exists
+    })
+  }
+}
+
+test "raising the budget keeps the compromises that are known, and finds the rest" {
+  (bus, car, train, plane): (List<Int>, List<Int>, List<Int>, List<Int>) =
+    ([30, 9], [80, 6], [70, 4], [200, 1])
+  var explorer = Explorer<Text>.new(box([(0, 100), (0, 24)]).ranges)
+  finish(edit explorer, [bus, car, train, plane])
+  expect explorer.is_complete() and scores_of(explorer.front()) == [bus, train]
+  expect explorer.limits() == box([(0, 100), (0, 24)]).ranges
+
+  explorer.widen(box([(0, 500), (0, 24)]).ranges)
+  expect explorer.limits() == box([(0, 500), (0, 24)]).ranges
+  expect scores_of(explorer.front()) == [bus, train] and not explorer.is_complete()
+  expect explorer.confirmed_front() == explorer.front()
+  expect explorer.unexplored() == [box([(101, 500), (0, 3)])]
+
+  finish(edit explorer, [bus, car, train, plane])
+  expect explorer.is_complete() and scores_of(explorer.front()) == [bus, train, plane]
+}
+
+// Widens a search that found nothing. Returns the number of points that are then unexplored, as
+// text, and whether the front is complete.
+fn after_finding_nothing(ends: [(Int, Int)]) -> (Text, Bool) {
+  var explorer = Explorer<Text>.new(square.ranges)
+  explorer.answer(square, :none_exists)
+  expect explorer.is_complete()
+  explorer.widen(box(ends).ranges)
+  ("{points_left(explorer)}", explorer.is_complete())
+}
+
+const widest = (Int.min_value(), Int.max_value())
+
+test after_finding_nothing {
+  [(0, 9), (0, 9)]   => ("0", true)
+  [(0, 10), (0, 9)]  => ("10", false)
+  [(0, 11), (-2, 9)] => ("44", false)
+  [widest, widest]   => ("340282366920938463463374607431768211356", false)  // 2^128 - 100
+}
+
+test "moving a lower end can take a solution's confirmation, and then its place" {
+  var explorer = Explorer<Text>.new(square.ranges)
+  finish(edit explorer, [[5, 5]])
+  expect explorer.confirmed_front() == [solution([5, 5])]
+
+  explorer.widen(box([(-2, 9), (0, 9)]).ranges)
+  expect points_left(explorer).to_int() == 20
+  expect explorer.front() == [solution([5, 5])] and explorer.confirmed_front().is_empty()
+
+  finish(edit explorer, [[5, 5], [-1, 4]])
+  expect explorer.is_complete() and explorer.front() == [solution([-1, 4])]
+}
+
+test "widening neither puts back what's set aside nor adds to it" {
+  var explorer = Explorer<Text>.new(square.ranges)
+  explorer.answer(square, :gave_up(none, []))
+  explorer.widen(box([(0, 11), (0, 9)]).ranges)
+  expect points_left(explorer).to_int() == 120 and explorer.set_aside() == [square]
+
+  finish(edit explorer, [])
+  expect explorer.unexplored() == [square] and not explorer.is_complete()
+  explorer.retry()
+  expect explorer.next_request() == square
+}
+
+test "a search can be widened before any answer" {
+  var explorer = Explorer<Text>.new(square.ranges)
+  explorer.widen(box([(0, 29), (0, 9)]).ranges)
+  expect points_left(explorer).to_int() == 300
+  expect explorer.next_request() == explorer.unexplored()[0]
+
+  finish(edit explorer, [[20, 3], [30, 0]])
+  expect explorer.is_complete() and explorer.front() == [solution([20, 3])]
+}
+
+test "the open request is replaced by a new box that's at least as large" {
+  (high, request) = each((18, square), (19, box([(10, 19), (0, 9)])), (20, box([(10, 20), (0, 9)])))
+  var explorer = Explorer<Text>.new(square.ranges)
+  explorer.widen(box([(0, high), (0, 9)]).ranges)
+  expect explorer.next_request() == request
+  if request != square {
+    expect explorer.answer(square, :none_exists) fails :not_the_open_request
+  }
+}
+
+test "a front stays complete if it beats all the room that's added" {
+  var explorer = Explorer<Text>.new(square.ranges)
+  finish(edit explorer, [[0, 5], [5, 0]])
+  explorer.widen(box([(0, Int.max_value()), (0, Int.max_value())]).ranges)
+  expect explorer.is_complete() and scores_of(explorer.confirmed_front()) == [[0, 5], [5, 0]]
+}
+
+test "giving the present limits again changes nothing" {
+  cube = box([(0, 9), (0, 9), (0, 9)])
+  var explorer = Explorer<Text>.new(cube.ranges)
+  explorer.answer(cube, :found(solution([0, 3, 6])))
+  explorer.answer(box([(1, 9), (3, 9), (0, 5)]), :gave_up(none, []))
+  before = explorer
+  explorer.widen(cube.ranges)
+  expect explorer.unexplored() == before.unexplored() and explorer.set_aside() == before.set_aside()
+  expect explorer.next_request() == before.next_request() and explorer.front() == before.front()
+}
+
+// Widens a new search, which has to be rejected and change nothing, and returns the reason.
+fn rejection_of(ends: [(Int, Int)]) -> WideningRejection? {
+  var explorer = Explorer<Text>.new(square.ranges)
+  explorer.widen(box(ends).ranges) catch reason {
+    expect explorer.limits() == square.ranges
+    expect explorer.next_request() == square and explorer.unexplored() == [square]
+    return reason
+  }
+
+  none
+}
+
+const digits = Range { low: 0, high: 9 }
+
+test rejection_of {
+  [(3, 20)]                => :wrong_range_count(2, 1)
+  [(0, 9), (0, 9), (0, 9)] => :wrong_range_count(2, 3)
+  [(0, 20), (1, 9)]        => :range_too_narrow(1, digits)
+  [(0, 8), (3, 20)]        => :range_too_narrow(0, digits)
+  [(10, 99), (0, 9)]       => :range_too_narrow(0, digits)
+}
+
+test "a widening is judged by the present limits, and not by the first" {
+  var explorer = Explorer<Text>.new(square.ranges)
+  explorer.widen(box([(0, 20), (0, 9)]).ranges)
+  expect explorer.widen(square.ranges) fails :range_too_narrow(0, Range { low: 0, high: 20 })
+  expect explorer.limits() == box([(0, 20), (0, 9)]).ranges
+}
+
+test "a rejected widening says what was wrong" {
+  expect "{WideningRejection.wrong_range_count(2, 1)}" == "1 range was given, and 2 were expected"
+  expect "{WideningRejection.wrong_range_count(1, 3)}" == "3 ranges were given, and 1 was expected"
+  expect "{WideningRejection.range_too_narrow(1, digits)}"
+    == "objective 1's range doesn't include 0..=9"
+}
