@@ -1,7 +1,7 @@
 // Whole searches, with solvers that are right and solvers that aren't, compared with a plain model.
 
 import random
-import ./helpers { SmallBox, SmallPoint, box, is_no_worse, points_of, points_of_all }
+import ./helpers { SmallBox, SmallPoint, box, box_around, is_no_worse, points_of, points_of_all }
 import ./tradeoff { Answer, Explorer, Region, Solution }
 
 // The front by its definition.
@@ -13,17 +13,18 @@ fn plain_front(feasible: [List<Int>]) -> List<List<Int>> {
   front
 }
 
-// An explorer, beside a model of it: the points that nothing is known about, those of them that are
-// set aside, and every solution that it was given.
+// An explorer, beside a model of it: the limits, the points that nothing is known about, those of
+// them that are set aside, and every solution that it was given.
 type Search {
   explorer: Explorer<Int>,
+  limits: Region,
   unknown: List<List<Int>>,
   aside: List<List<Int>> = [],
   seen: List<Solution<Int>> = [],
 }
 
 fn Search.new(limits: Region) -> Search {
-  search = Search { explorer: Explorer.new(limits.ranges), unknown: points_of(limits) }
+  search = Search { explorer: Explorer.new(limits.ranges), limits, unknown: points_of(limits) }
   search.compare()
   search
 }
@@ -67,7 +68,26 @@ fn Search.retry(edit self) {
   @compare()
 }
 
+// Gives both of them new limits, which have to be rejected if they leave out any point.
+fn Search.widen(edit self, limits: Region) {
+  (before, after) = (points_of(@limits), points_of(limits))
+  if before.all(point => after.has(point)) {
+    @explorer.widen(limits.ranges)
+    added = after.filter(point => {
+      not before.has(point) and not @seen.any(solution => is_no_worse(solution.scores, point))
+    })
+
+    @unknown = (@unknown + added).sorted()
+    @limits = limits
+  } else {
+    expect @explorer.widen(limits.ranges) fails :range_too_narrow(_, _)
+  }
+
+  @compare()
+}
+
 fn Search.compare(self) {
+  expect @explorer.limits() == @limits.ranges
   (boxes, boxes_aside) = (@explorer.unexplored(), @explorer.set_aside())
   expect points_of_all(boxes) == @unknown and points_of_all(boxes_aside) == @aside
   expect boxes.map(region => -points_of(region).size).is_sorted()
@@ -295,5 +315,79 @@ test "the requests run out between retries, and keep the rules, whatever the ans
 
     expect search.aside == search.unknown
     search.retry()
+  }
+}
+
+// Runs a search with a solver that's truthful but often gives up, and a caller who retries at any
+// time, and gives each of the `later` limits at any time.
+fn check_widened_search(first: Region, later: [Region], feasible: [List<Int>], seed: Int) {
+  var search = Search.new(first), rng = random.new(seed), given = 0
+  while given < later.size or not search.explorer.is_complete() {
+    if given < later.size and (search.explorer.is_complete() or rng.below(8) == 0) {
+      search.widen(later[given])
+      given += 1
+    } else if search.explorer.next_request() is some(request) and rng.below(10) > 0 {
+      gives_up = rng.below(3) == 0
+      search.answer(
+        request,
+        if gives_up { give_up(request, feasible, edit rng) } else { solve(request, feasible) },
+      )
+    } else {
+      search.retry()
+    }
+
+    true_front = plain_front(feasible.filter(scores => search.limits.contains(scores)))
+    reported = scores_of(search.explorer.front())
+    expect true_front.all(scores => reported.has(scores) or search.unknown.has(scores))
+    expect scores_of(search.explorer.confirmed_front()).all(scores => true_front.has(scores))
+    if search.explorer.is_complete() { expect reported == true_front }
+  }
+}
+
+test "widening loses no compromise within any limits" (
+  first: SmallBox,
+  others: [SmallBox; 3],
+  feasible: List<SmallPoint>,
+  seed: Int,
+) {
+  // Most of the other boxes are rejected, and those around them never are.
+  var later = List<Region>(), widest = first.region()
+  for other in others {
+    widest = box_around(widest, other.region())
+    later.extend([other.region(), widest])
+  }
+
+  check_widened_search(first.region(), later, feasible.map(point => point.list()), seed)
+}
+
+test "widening loses nothing from large fronts, with up to five objectives" {
+  (objectives, highest) = each((0, 0), (1, 9), (2, 11), (3, 5), (4, 3), (5, 2))
+  seed = each(0..4)
+  var rng = random.new(seed), ends = List.filled(objectives, (highest / 2, highest / 2))
+  var later = List<Region>()
+  first = box(ends)
+  while not ends.all(pair => pair == (0, highest)) {
+    ends =
+      ends.map(((low, high)) => (max(low - rng.below(2), 0), min(high + rng.below(2), highest)))
+    later.push(box(ends))
+  }
+
+  check_widened_search(first, later, conflicting_points(box(ends), seed), seed)
+}
+
+test "the requests run out after each widening, and keep the rules, whatever the answers" (
+  first: SmallBox,
+  others: [SmallBox; 3],
+  seed: Int,
+) {
+  var search = Search.new(first.region()), rng = random.new(seed)
+  for other in others {
+    search.widen(box_around(search.limits, other.region()))
+    while search.explorer.next_request() is some(request) {
+      answers = all_answers(request, search.seen.size)
+      search.answer(request, answers[rng.below(answers.size)])
+    }
+
+    expect search.aside == search.unknown
   }
 }
