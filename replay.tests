@@ -131,6 +131,43 @@ test fingerprint_with_retries {
   6, 2  => (2495, "fdcf30b1a6c1f5c2")
 }
 
+// The same again, for searches that start from one point, and move some ends out by one step both
+// early and once they're complete.
+fn fingerprint_with_widenings(objectives: Size, highest: Int) -> (Int, Text) {
+  limits = box(List.filled(objectives, (0, highest)))
+  var count = 0, hash = sha256.Sha256.new()
+  for seed in 0..10 {
+    feasible = conflicting_points(limits, seed)
+    middle = box(List.filled(objectives, (highest / 2, highest / 2)))
+    var explorer = Explorer<Text>.new(middle.ranges), rng = random.new(seed)
+    while not (explorer.is_complete() and explorer.limits() == limits.ranges) {
+      if explorer.is_complete() or rng.below(20) == 0 {
+        ends = explorer.limits().map(range => {
+          (max(range.low - rng.below(2), 0), min(range.high + rng.below(2), highest))
+        })
+
+        explorer.widen(box(ends).ranges)
+      } else if explorer.next_request() is some(request) {
+        explorer.answer(request, answer_in_a_hurry(request, feasible, edit rng))
+        count += 1
+        for range in request.ranges { hash.add("{range.low} {range.high} ") }
+      } else {
+        explorer.retry()
+      }
+    }
+  }
+
+  (count, codec.hex(hash.digest()[..8]))
+}
+
+test fingerprint_with_widenings {
+  2, 30 => (1438, "41a7f61bbc03376c")
+  3, 9  => (1845, "eb3a669b8476fe01")
+  4, 4  => (1616, "ad5125702feced39")
+  5, 3  => (3139, "b14252b89fbf8bee")
+  6, 2  => (2864, "6a2c0d8a1b495556")
+}
+
 test "a search that's resumed after any answer goes on as it would have" {
   limits = box(List.filled(4, (0, 3)))
   feasible = conflicting_points(limits, each(0..3))

@@ -67,18 +67,20 @@ test "a saved range that's backwards is refused, and doesn't panic" {
   expect json.try_decode<Region>(`{"ranges":[{"low":1,"high":0}]}`) is none
 }
 
-// A search that's retried has to be saved with its retries.
-type Step = reply(Reply) | retry
+// A search has to be saved with its retries and widenings.
+type Step = reply(Reply) | retry | widen(List<Range>)
 Step is Json, Bytes
 
 fn take_step(edit explorer: Explorer<Text>, step: Step) {
   match step {
     :reply(reply) => explorer.answer(reply.request, reply.answer)
     :retry => explorer.retry()
+    :widen(limits) => explorer.widen(limits)
   }
 }
 
 data View {
+  limits: List<Range>,
   request: Region?,
   front: List<Solution<Text>>,
   unexplored: List<Region>,
@@ -87,6 +89,7 @@ data View {
 
 fn view_of(explorer: Explorer<Text>) -> View {
   View {
+    limits: explorer.limits(),
     request: explorer.next_request(),
     front: explorer.front(),
     unexplored: explorer.unexplored(),
@@ -121,7 +124,11 @@ test "a search whose solver never proves a plan least completes, and resumes aft
   }
 
   expect explorer.front().map(trip => trip.plan) == ["bus", "train", "plane"]
+  check_resuming(limits, history)
+}
 
+// Saves each step as JSON or as bytes, and gives it to a new search, which has to show the same.
+fn check_resuming(limits: Region, history: [(Step, View)]) {
   is_json = each(true, false)
   var resumed = Explorer<Text>.new(limits.ranges)
   for (step, view) in history {
@@ -134,6 +141,29 @@ test "a search whose solver never proves a plan least completes, and resumes aft
     take_step(edit resumed, loaded else panic("it reads back"))
     expect view_of(resumed) == view
   }
+}
+
+fn solve(request: Region) -> Answer<Text> {
+  allowed = trips.filter(trip => request.contains(trip.scores))
+  best = allowed.min_by(trip => trip.scores) else return :none_exists
+  :found(best)
+}
+
+test "a search whose budget was raised resumes after any step" {
+  (limits, raised) = (box([(0, 100), (0, 24)]), box([(0, 500), (0, 24)]))
+  var explorer = Explorer<Text>.new(limits.ranges), history = List<(Step, View)>()
+  while not (explorer.is_complete() and explorer.limits() == raised.ranges) {
+    step: Step = match explorer.next_request() {
+      some(request) => :reply(Reply { request, answer: solve(request) })
+      none => :widen(raised.ranges)
+    }
+
+    take_step(edit explorer, step)
+    history.push((step, view_of(explorer)))
+  }
+
+  expect explorer.front().map(trip => trip.plan) == ["bus", "train", "plane"]
+  check_resuming(limits, history)
 }
 
 // Returns how giving up is saved, as JSON and as bytes in hex. Later versions have to read these.
@@ -152,4 +182,19 @@ test "giving up is saved in a form that doesn't change" {
       `{"request":{"ranges":[]},"answer":{"gave_up":[{"scores":[30,9],"plan":"bus"},[20,7]]}}`,
       "8218375f9d81146860c236cc82d970f3dc43627573421e09421407",
     )
+}
+
+test "a widening is saved in a form that doesn't change" {
+  step: Step = :widen(box([(0, 500), (-2, 24)]).ranges)
+  expect json.encode(step) == `{"widen":[{"low":0,"high":500},{"low":-2,"high":24}]}`
+  expect codec.hex(bytes.encode(step)) == "c19017a202d02520840019f401211818"
+}
+
+test "steps that were saved before their type had a case for widening still read back" {
+  steps: List<Step> = [:reply(Reply { request: box([(0, 9)]), answer: :gave_up(none, []) }), :retry]
+  saved_json =
+    `[{"reply":{"request":{"ranges":[{"low":0,"high":9}]},"answer":{"gave_up":[null,[]]}}},"retry"]`
+  saved_hex = "62c1b43f8218375f9d811468a102d02520840009c236cce040c0c070"
+  expect json.try_decode<List<Step>>(saved_json) == steps
+  expect bytes.try_decode<List<Step>>(codec.from_hex(saved_hex) else panic("it's hex")) == steps
 }
