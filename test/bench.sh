@@ -19,6 +19,11 @@ diff - "$work/counts" <<'END'
 8 objectives, 60 compromises: 173498 requests
 giving up, 5 objectives, 300 compromises: 38701 requests
 giving up, 8 objectives, 60 compromises: 78887 requests
+widening from 100000, 5 objectives, 300 compromises: 29929 more requests
+widening from 900000, 2 objectives, 10000 compromises: 994 more requests
+widening from 900000, 4 objectives, 1000 compromises: 2073 more requests
+widening from 900000, 5 objectives, 300 compromises: 4272 more requests
+widening from 900000, 8 objectives, 60 compromises: 34296 more requests
 END
 
 # This search takes about a second, so this limit leaves room for a much slower machine.
@@ -35,3 +40,10 @@ for ms in $(sed -n 's/^giving up.*, \([0-9]*\) ms$/\1/p' "$work/output"); do
     exit 1
   fi
 done
+
+# So does the search that's widened nine times, which takes about as long.
+ms=$(sed -n 's/^widening from 100000,.*, \([0-9]*\) ms$/\1/p' "$work/output")
+if [ "$ms" -ge 10000 ]; then
+  echo "the search that's widened nine times took $ms ms"
+  exit 1
+fi
