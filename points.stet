@@ -5,6 +5,11 @@ pub spec fn matches_or_beats(point: [Int], other: [Int]) -> Bool {
   point.size == other.size and every i in 0..point.size { point[i] <= other[i] }
 }
 
+// Whether any of the `found` scores matches or beats this point.
+pub spec fn is_covered(point: [Int], found: [List<Int>]) -> Bool {
+  any scores in found { matches_or_beats(scores, point) }
+}
+
 // Whether `point` is worse than `other` on the first objective where they differ. Either may be a
 // floor, with scores for just the first few objectives, and then only those are compared.
 pub spec fn comes_after(point: [Int], other: [Int]) -> Bool {

@@ -7,8 +7,8 @@ import ./tradeoff { Answer, Explorer, Range, Region, shows_empty }
 // Any answer to any request, so that a list of these also has the ones that get rejected.
 pub data Reply<Plan: Owned> { request: Region, answer: Answer<Plan> }
 
-// A caller may retry at any time.
-pub type Step<Plan: Owned> = reply(Reply<Plan>) | retry
+// A caller may retry at any time, or give any new limits.
+pub type Step<Plan: Owned> = reply(Reply<Plan>) | retry | widen(List<Range>)
 
 // A region shown to be empty is never asked about again, not even one point of it.
 pub fn request_after<Plan: Owned + Copy>(
@@ -28,6 +28,11 @@ pub fn request_after<Plan: Owned + Copy>(
       not (explorer.is_unexplored(point) and shows_empty(first.answer, first.request, point))
     }
 
+    // A widening only adds points from outside the limits.
+    invariant every point: List<Int> {
+      if first.request.holds(point) { limits_of(explorer).holds(point) }
+    }
+
     take_step(edit explorer, step) catch _ { continue }
   }
 
@@ -37,54 +42,54 @@ pub fn request_after<Plan: Owned + Copy>(
 // No point that's set aside is asked about before a retry.
 pub fn request_before_retry<Plan: Owned + Copy>(
   edit explorer: Explorer<Plan>,
-  replies: [Reply<Plan>],
+  steps: [Step<Plan>],
 ) -> Region? {
+  proved require every step in steps { step is not :retry }
   claim if result is some(request) {
     every box in (old explorer).set_aside() {
       every point: List<Int> { not (request.holds(point) and box.holds(point)) }
     }
   }
 
-  for reply in replies {
+  for step in steps {
     invariant every point: List<Int> {
-      not ((old explorer).is_set_aside(point) and is_waiting(explorer, point))
+      if (old explorer).is_set_aside(point) {
+        limits_of(explorer).holds(point) and not is_waiting(explorer, point)
+      }
     }
 
-    explorer.answer(reply.request, reply.answer) catch _ { continue }
+    take_step(edit explorer, step) catch _ { continue }
   }
 
   explorer.next_request()
 }
 
 // Between retries the requests run out, whatever the solver answers, since each answer that's
-// accepted rules out a point or sets one aside.
+// accepted rules out a point or sets one aside, and no widening brings it back.
 pub fn accepted_count<Plan: Owned + Copy>(
-  limits: Region,
-  earlier: [Step<Plan>],
-  replies: [Reply<Plan>],
+  edit explorer: Explorer<Plan>,
+  steps: [Step<Plan>],
 ) -> Int {
+  proved require every step in steps { step is not :retry }
   claim terminates
-  claim result <= limits.point_count()
+  claim result <= limits_of(explorer).point_count()
 
-  var explorer = Explorer<Plan>.new(limits.ranges), accepted = 0
-  for step in earlier {
-    take_step(edit explorer, step) catch _ { continue }
-  }
-
+  var accepted = 0
   spec var dealt_with: [List<Int>] = []
-  for reply in replies {
+  for step in steps {
     invariant accepted == dealt_with.size and dealt_with.all_distinct(point => point)
-    invariant every point in dealt_with { limits.holds(point) and not is_waiting(explorer, point) }
-    invariant every point: List<Int> {
-      if explorer.is_unexplored(point) { limits.holds(point) }
+    invariant every point in dealt_with {
+      limits_of(explorer).holds(point) and not is_waiting(explorer, point)
     }
 
-    explorer.answer(reply.request, reply.answer) catch _ { continue }
-    spec dealt_with += [point_dealt_with_by(reply)]
-    accepted += 1
+    take_step(edit explorer, step) catch _ { continue }
+    if step is :reply(reply) {
+      spec dealt_with += [point_dealt_with_by(reply)]
+      accepted += 1
+    }
   }
 
-  proof fit_in(limits, dealt_with)
+  proof fit_in(limits_of(explorer), dealt_with)
   accepted
 }
 
@@ -93,22 +98,25 @@ pub fn call_everything<Plan: Owned + Copy>(
   edit explorer: Explorer<Plan>,
   reply: Reply<Plan>,
   scores: [Int],
+  limits: [Range],
 ) {
   // Multiplying big integers recurses, by halves.
   claim never panics except ["deep recursion"]
   claim terminates
 
   _ = Explorer<Plan>.new(reply.request.ranges)
-  _ = (explorer.next_request(), explorer.is_complete(), explorer.unexplored())
+  _ = (explorer.next_request(), explorer.is_complete(), explorer.unexplored(), explorer.limits())
   _ = (explorer.front(), explorer.confirmed_front(), explorer.set_aside())
   _ = (reply.request.volume(), reply.request.contains(scores))
   explorer.answer(reply.request, reply.answer) catch _ {}
   explorer.retry()
+  explorer.widen(limits) catch _ {}
 }
 
 // What a search reports, wherever it stops, if the solver is right about the `feasible` scores.
+// "The limits" are those that it has by then.
 pub fn search<Plan: Owned + Copy>(
-  limits: Region,
+  first_limits: Region,
   feasible: [List<Int>],
   steps: [Step<Plan>],
 ) -> Explorer<Plan> {
@@ -118,12 +126,12 @@ pub fn search<Plan: Owned + Copy>(
 
   // Only real solutions within the limits are reported.
   claim every solution in result.front() {
-    feasible.has(solution.scores) and limits.holds(solution.scores)
+    feasible.has(solution.scores) and limits_of(result).holds(solution.scores)
   }
 
   // No compromise is lost.
   claim every scores in feasible {
-    if limits.holds(scores) {
+    if limits_of(result).holds(scores) {
       (any solution in result.front() { matches_or_beats(solution.scores, scores) })
         or any region in result.unexplored() { region.holds(scores) }
     }
@@ -131,25 +139,27 @@ pub fn search<Plan: Owned + Copy>(
 
   // A confirmed solution is unbeaten even by those that haven't been found.
   claim every solution in result.confirmed_front() {
-    is_unbeaten(solution.scores, limits, feasible)
+    is_unbeaten(solution.scores, limits_of(result), feasible)
   }
 
   // A complete front has exactly the unbeaten scores.
   claim if result.is_complete() {
     every scores in feasible {
       (any solution in result.front() { solution.scores == scores })
-        == (limits.holds(scores) and is_unbeaten(scores, limits, feasible))
+        == (limits_of(result).holds(scores) and is_unbeaten(scores, limits_of(result), feasible))
     }
   }
 
-  var explorer = Explorer<Plan>.new(limits.ranges)
+  var explorer = Explorer<Plan>.new(first_limits.ranges)
   for step in steps {
-    invariant every point: List<Int> {
-      if explorer.is_unexplored(point) { limits.holds(point) }
+    invariant every solution in explorer.front() {
+      feasible.has(solution.scores) and limits_of(explorer).holds(solution.scores)
     }
 
     invariant every scores in feasible {
-      if limits.holds(scores) { explorer.covers(scores) or explorer.is_unexplored(scores) }
+      if limits_of(explorer).holds(scores) {
+        explorer.covers(scores) or explorer.is_unexplored(scores)
+      }
     }
 
     take_step(edit explorer, step) catch _ { continue }
@@ -180,17 +190,22 @@ data Schedule { steps: List<Text>, hours: Map<Text, F64> }
 fn use_laws<Plan: Owned + Copy>(limits: Region, feasible: [List<Int>]) {
   reply = Reply<Plan> { request: limits, answer: :none_exists }
   var explorer = search<Plan>(limits, feasible, [])
-  _ = accepted_count(limits, [], [reply])
-  _ = request_before_retry(edit explorer, [reply])
+  _ = accepted_count(edit explorer, [])
+  _ = request_before_retry(edit explorer, [])
   _ = request_after(edit explorer, reply, [])
-  call_everything(edit explorer, reply, [])
+  call_everything(edit explorer, reply, [], limits.ranges)
 }
 
 fn take_step<Plan: Owned + Copy>(edit explorer: Explorer<Plan>, step: Step<Plan>) {
   match step {
     :reply(reply) => explorer.answer(reply.request, reply.answer)
     :retry => explorer.retry()
+    :widen(limits) => explorer.widen(limits)
   }
+}
+
+spec fn limits_of<Plan: Owned>(explorer: Explorer<Plan>) -> Region {
+  Region { ranges: explorer.limits() }
 }
 
 // Whether this point may be asked about without a retry.

@@ -152,6 +152,7 @@ internal fn Region.parts_from(self, floor: [Int]) -> List<Region> {
 // below or above it on one objective, and within it on all of those before.
 internal fn Region.parts_outside(self, inner: Region) -> List<Region> {
   proved require @includes(inner)
+  claim if self == inner { result.is_empty() }
   claim every part in result { part.ranges.size == @ranges.size }
   claim every point: List<Int> {
     times_held(result, point) == Int(@holds(point) and not inner.holds(point))
@@ -159,6 +160,15 @@ internal fn Region.parts_outside(self, inner: Region) -> List<Region> {
 
   var parts = List<Region>(), rest = self
   for objective, kept in inner.ranges {
+    // `rest` shrinks to `inner`, and the parts hold all that it has lost.
+    invariant rest.ranges.size == @ranges.size and every i in 0..@ranges.size {
+      rest.ranges[i] == if i < objective { inner.ranges[i] } else { @ranges[i] }
+    }
+
+    invariant every point: List<Int> {
+      times_held(parts, point) == Int(@holds(point) and not rest.holds(point))
+    }
+
     range = @ranges[objective]
     if range.low < kept.low {
       parts.push(rest.with_range(objective, Range { low: range.low, high: kept.low - 1 }))

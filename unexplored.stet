@@ -2,7 +2,7 @@
 // waiting to be asked about, or set aside until a retry.
 
 import big
-import ./points { comes_after, matches_or_beats }
+import ./points { comes_after, is_covered, matches_or_beats }
 import ./region { Region, joined, times_held }
 
 // Each insertion moves all the larger entries, so for more than this many it's faster to sort.
@@ -170,20 +170,16 @@ pub fn Unexplored.add_unbeaten(edit self, room: Region, found: [List<Int>]) {
   proved require every point: List<Int> { not (room.holds(point) and @holds(point)) }
   claim every point: List<Int> {
     @holds(point)
-      == ((old self).holds(point)
-        or (room.holds(point) and not any scores in found { matches_or_beats(scores, point) }))
+      == ((old self).holds(point) or (room.holds(point) and not is_covered(point, found)))
   }
 
   // One solution may beat all of the room that another does. This order puts it first, so that the
   // other cuts nothing. The front's own order can cost the solver three times as many requests.
   in_order = found.sorted_by(scores => room.raised(scores))
-  var entries: List<Entry> = [entry_for(room)]
-  for scores in in_order {
-    parts = cut(edit entries, scores)
-    entries.append(parts)
-  }
-
-  insert_all(edit @waiting, entries)
+  prove every scores in found { in_order.has(scores) }
+  prove every scores in in_order { found.has(scores) }
+  prove every point: List<Int> { is_covered(point, in_order) == is_covered(point, found) }
+  insert_all(edit @waiting, cut_by_each(room, in_order))
 }
 
 fn entry_for(take region: Region) -> Entry {
@@ -257,6 +253,29 @@ fn cut(edit entries: List<Entry>, scores: [Int]) -> List<Entry> {
 
   entries.truncate(kept)
   entries_for(joined(parts))
+}
+
+// Returns entries for the points of a box that none of the `found` scores matches or beats.
+fn cut_by_each(region: Region, found: [List<Int>]) -> List<Entry> {
+  proved require every scores in found { scores.size == region.ranges.size }
+  claim have_objectives(result, region.ranges.size)
+  claim every point: List<Int> {
+    entries_holding(result, point) == Int(region.holds(point) and not is_covered(point, found))
+  }
+
+  var entries: List<Entry> = [entry_for(region)]
+  for at, scores in found {
+    invariant have_objectives(entries, region.ranges.size)
+    invariant every point: List<Int> {
+      entries_holding(entries, point)
+        == Int(region.holds(point) and not is_covered(point, found[..at]))
+    }
+
+    parts = cut(edit entries, scores)
+    entries.append(parts)
+  }
+
+  entries
 }
 
 // Of equally large entries, the one that was set aside first goes last, to be asked about first.
