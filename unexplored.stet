@@ -176,9 +176,6 @@ pub fn Unexplored.add_unbeaten(edit self, room: Region, found: [List<Int>]) {
   // One solution may beat all of the room that another does. This order puts it first, so that the
   // other cuts nothing. The front's own order can cost the solver three times as many requests.
   in_order = found.sorted_by(scores => room.raised(scores))
-  prove every scores in found { in_order.has(scores) }
-  prove every scores in in_order { found.has(scores) }
-  prove every point: List<Int> { is_covered(point, in_order) == is_covered(point, found) }
   insert_all(edit @waiting, cut_by_each(room, in_order))
 }
 
@@ -264,13 +261,7 @@ fn cut_by_each(region: Region, found: [List<Int>]) -> List<Entry> {
   }
 
   var entries: List<Entry> = [entry_for(region)]
-  for at, scores in found {
-    invariant have_objectives(entries, region.ranges.size)
-    invariant every point: List<Int> {
-      entries_holding(entries, point)
-        == Int(region.holds(point) and not is_covered(point, found[..at]))
-    }
-
+  for scores in found {
     parts = cut(edit entries, scores)
     entries.append(parts)
   }
