@@ -22,5 +22,7 @@ None.
 - Of several solutions with the same scores, only the first that's found is reported.
 - Of two equally large boxes, the one that was made later is asked about first.
 - A retry puts boxes back as they are, ahead of any others of their size. Of two such boxes, the one that has been set aside for longer comes first, counting from when it was last cut. The unexplored boxes are listed in that order even before the retry.
-- One objective is allowed, and so is none. The first answer that doesn't give up then completes the front.
+- A widening makes new boxes for the room that it adds, and leaves the others as they are. So the open request stays open, unless a new box is at least as large.
+- A front stays complete after a widening if it matches or beats all the added room.
+- One objective is allowed, and so is none. The first answer that doesn't give up then completes the front, until the limits are widened.
 - Fronts of more than some 30,000 compromises needn't be fast.

@@ -39,16 +39,49 @@ demo/main.stet has three objectives, and shows a search partway through. Build i
 | Call | What it does |
 |-|-|
 | `Explorer<Plan>.new(limits)` | Starts a search, with a `Range` for each objective. `Plan` is whatever you want back with each solution's scores. |
-| `next_request()` | Returns the `Region` to search, or none if the front is complete or every box is set aside. It stays the same until an answer is accepted or you retry. |
+| `next_request()` | Returns the `Region` to search, or none if the front is complete or every box is set aside. It stays the same until an answer is accepted, or you retry or widen. |
 | `answer(request, answer)` | Takes `:found(solution)`, `:none_exists` or `:gave_up(best, floor)`. It fails with a `Rejection` if the request isn't the open one, the number of scores is wrong, a score is outside the request, or the floor doesn't fit. |
 | `retry()` | Puts back all the boxes that are set aside. The request is then the largest box of all, even if another was open. |
+| `widen(limits)` | Goes on within wider limits. It fails with a `WideningRejection` if the number of ranges is wrong, or a range doesn't include the present one. |
+| `limits()` | Returns the present limits. |
 | `front()` | Returns the solutions that nothing found so far beats, in order of their scores. |
-| `confirmed_front()` | Returns those of them that no later find can beat either. |
+| `confirmed_front()` | Returns those of them that no later find within the present limits can beat either. |
 | `unexplored()` | Returns the boxes that remain, largest first, including those that are set aside. A box's `volume()` is its number of points. |
 | `set_aside()` | Returns just the boxes that are set aside, largest first. |
 | `is_complete()` | Says whether no box remains. |
 
-You can stop after any answer, and read what's known so far. To resume later, give a new explorer the same limits, and then the same requests, answers and retries in order. You can save them in a record of your own, such as `data Reply is Json, Bytes { request: Region, answer: Answer<Text> }`.
+You can stop after any answer, and read what's known so far. To resume later, give a new explorer the first limits, and then the same requests, answers, retries and widenings in order. You can save them in a record of your own, such as `data Reply is Json, Bytes { request: Region, answer: Answer<Text> }`.
+
+## Raising the budget
+You can widen the limits at any time, even once the front is complete, and keep all that's known. Give a range for each objective that includes its present one. Either end may move. This starts the trips above with a budget of 100, and then raises it to 500:
+```stet
+fn finish(edit explorer: Explorer<Text>) {
+  while explorer.next_request() is some(request) { explorer.answer(request, solve(request)) }
+  plans = explorer.front().map(trip => trip.plan)
+  Console.print("up to {explorer.limits()[0].high}: {plans.join(", ")}")
+}
+
+fn main() {
+  hours = Range { low: 0, high: 24 }
+  var explorer = Explorer<Text>.new([Range { low: 0, high: 100 }, hours])
+  finish(edit explorer)
+
+  explorer.widen([Range { low: 0, high: 500 }, hours])
+  finish(edit explorer)
+}
+```
+It prints:
+```text
+up to 100: bus, train
+up to 500: bus, train, plane
+```
+- The front stays as it is until the next find. The added room becomes new boxes, less what the front already matches or beats.
+- "Complete" and "confirmed" speak of the present limits, so widening can take either away.
+- The request is then the largest box that isn't set aside, even if another was open. So if your solver is still at work, give its answer before you widen, or it may be rejected.
+- Widening isn't a retry. What's set aside stays so, and nothing more is set aside.
+- Giving the present limits again changes nothing.
+
+To save a widening, save its `List<Range>` among the other steps, as the loop under "When the solver runs out of time" does.
 
 ## What your solver has to do
 - Keep each objective `i` between `request.ranges[i].low` and `request.ranges[i].high`. Both ends are included, and the lower one matters too.
@@ -64,14 +97,14 @@ Giving up is rejected if the floor has more scores than there are objectives, if
 
 What's left of the request is set aside, and the search goes on with the other boxes. A box that's set aside keeps the front incomplete, and keeps any solution that it could beat unconfirmed. Later finds still cut it, but it isn't asked about until you call `retry()`. So when there's no request, check `is_complete()`.
 
-This loop doubles the solver's time at each retry. It saves each answer and each retry, so that if it's stopped, the next run goes on from the same place with the same time limit.
+This loop doubles the solver's time at each retry. It saves each step, so that if it's stopped, the next run goes on from the same place with the same time limit. To raise the budget between runs, change `limits`, and leave `first_limits` as they were.
 ```stet
 import io
 import json { Json }
 import team/tradeoff { Answer, Explorer, Range, Region }
 
 // To save the steps as bytes, write `is Bytes`, and use `bytes` in place of `json`.
-type Step = answered(Region, Answer<Text>) | retried
+type Step = answered(Region, Answer<Text>) | retried | widened(List<Range>)
 Step is Json
 
 type Search { explorer: Explorer<Text>, time_limit: Duration }
@@ -83,24 +116,29 @@ fn Search.apply(edit self, step: Step) {
       @explorer.retry()
       @time_limit *= 2
     }
+    :widened(limits) => @explorer.widen(limits)
   }
 }
 
 fn main() {
   file: Path = "steps.json"
+  first_limits = [Range { low: 0, high: 100 }, Range { low: 0, high: 24 }]
   limits = [Range { low: 0, high: 500 }, Range { low: 0, high: 24 }]
-  var search = Search { explorer: Explorer.new(limits), time_limit: 10s }
+  var search = Search { explorer: Explorer.new(first_limits), time_limit: 10s }
   var steps = if io.exists(file) { json.decode<List<Step>>(io.read(file)) } else { List<Step>() }
   for step in steps { search.apply(step) }
 
-  while not search.explorer.is_complete() {
-    step: Step = match search.explorer.next_request() {
+  while search.explorer.limits() != limits or not search.explorer.is_complete() {
+    step: Step = if search.explorer.limits() != limits {
+      :widened(limits)
+    } else if search.explorer.next_request() is some(request) {
       // Your solver goes here, and gives up when its time runs out.
-      some(request) => :answered(request, solve(request, search.time_limit))
-      none => :retried
+      :answered(request, solve(request, search.time_limit))
+    } else {
+      :retried
     }
 
-    search.apply(step)  // This comes first, so that a rejected answer isn't saved.
+    search.apply(step)  // This comes first, so that a rejected step isn't saved.
     steps.push(step)
     io.save(file, json.encode(steps))
   }
@@ -111,7 +149,7 @@ fn main() {
 The requests always run out between retries, but this loop only ends once the solver has had long enough for every box. It also rewrites the whole file at each step, so for many thousands of quick requests, save less often.
 
 ## What it costs
-If the solver never gives up, two objectives take at most one request for each compromise, and one more. With more objectives, the requests grow quickly. These figures are from bench/main.stet, where every solution is a compromise, and leave out the solver's time.
+If the solver never gives up and you never widen, two objectives take at most one request for each compromise, and one more. With more objectives, the requests grow quickly. These figures are from bench/main.stet, where every solution is a compromise, and leave out the solver's time.
 
 | Objectives | Compromises | Requests | Time in the package |
 |-:|-:|-:|-:|
@@ -126,36 +164,50 @@ With three or more objectives, beaten solutions cost requests too, so a small fr
 
 Each find is compared with every box and every reported solution that comes after it, so with three or more objectives the package's time grows with the square of the finds. Three objectives with 30,000 compromises take about 40 s.
 
+Raising one limit a little takes far fewer requests than starting again. Here the first objective's upper end goes from 900,000 to 1,000,000, once the front is complete:
+
+| Objectives | Compromises | Requests after widening | Starting again |
+|-:|-:|-:|-:|
+| 2 | 10,000 | 994 | 10,001 |
+| 4 | 1,000 | 2,073 | 20,209 |
+| 5 | 300 | 4,272 | 35,562 |
+| 8 | 60 | 34,296 | 173,498 |
+
+But each end that moves adds boxes of its own. So with eight or more objectives, moving many ends can take more requests than starting again, and with forty, some thirty times as many.
+
 ## What's proved
-Whatever the solver answers:
+Whatever the solver answers, and whenever you retry or widen:
 - No reported solution is matched or beaten on every objective by another reported one, and each is reported just as it was given. `front()` is in order of the scores.
 - No request has even one point that an earlier answer showed to be empty, or that has been set aside since the last retry.
 - The front is called complete exactly when no box remains, set aside or not.
 - An answer is accepted exactly when it's for the open request and within its limits, and any floor fits the request and the solution. A rejected one changes nothing, and the rejection gives the first thing that's wrong: the request, then the number of scores, then each score in turn, then the same two for the floor, and last a solution that comes before the floor.
-- The boxes never overlap, and hold exactly the points that no answer has ruled out. Each has at least one point. `unexplored()` lists them largest first.
+- The boxes never overlap, and hold exactly the points within the present limits that no answer has ruled out. Each has at least one point. `unexplored()` lists them largest first.
 - The points that are set aside are exactly those that remain of the requests given up on since the last retry. `set_aside()` lists their boxes largest first, and each is in `unexplored()` too.
 - The request is a largest box of those that aren't set aside, and there's none exactly when they all are. With nothing set aside, it's the first in `unexplored()`.
 - A retry leaves nothing set aside, and changes neither the front nor which points remain. With nothing set aside, it changes nothing.
+- A widening is accepted exactly when it has a range for each objective that includes the present one. A rejected one changes nothing, and the rejection gives the wrong number of ranges, or else the first objective whose range is too narrow.
+- After a widening, `limits()` gives the new limits, and nothing else changes them. The front and the boxes that are set aside stay as they were, and the other boxes gain exactly the added points that no reported solution matches or beats. Giving the present limits changes nothing.
 - `confirmed_front()` has exactly the reported solutions that no point in a box matches or beats.
-- The requests run out: between retries, a search accepts at most as many answers as its limits have points. Real searches take far fewer, which is only tested.
+- The requests run out: between retries, a search accepts at most as many answers as its latest limits have points. Real searches take far fewer, which is only tested.
 - None of the calls in the table under "Using it" panics or runs forever, unless the program runs out of memory or stack.
 
-If all that the solver says is true, however often it gives up and whenever you retry:
-- Wherever you stop, each solution within the limits is either matched or beaten by a reported one, or is in one of the boxes.
-- No solution within the limits beats a confirmed one.
-- A complete front has exactly the unbeaten scores within the limits.
+If all that the solver says is true, however often it gives up and whenever you retry or widen:
+- Wherever you stop, each solution within the present limits is either matched or beaten by a reported one, or is in one of the boxes.
+- No solution within the present limits beats a confirmed one.
+- A complete front has exactly the unbeaten scores within the present limits.
 
 The proofs cover any number of objectives and any scores. They're checked for three types of plan: Int, Text, and a record that holds a list and a map. The package only moves and copies a plan, but other types aren't proved. The proofs assume the claims of Stet's `big` and standard libraries. The laws about whole searches are in proved.stet.
 
 ## What's only tested
-- **How many requests a search takes.** That's the limit for two objectives and the counts in the table above, but not its times.
-- **That a search with no giving up makes the same requests as in earlier versions.**
+- **How many requests a search takes.** That's the limit for two objectives and the counts in the tables above, but not the times, or the cost of moving many ends.
+- **That a search with no widening makes the same requests as in earlier versions.**
 - **That an answer's time grows no faster than the number of boxes,** for four to forty objectives, in searches with no giving up.
 - **That giving up is cheap.** Giving up on every third request, the search with five objectives above has to finish in 10 s. It takes about 0.2 s.
-- **That saved answers and retries resume a search.** No proof says how the space is split into boxes, or which of two equally large ones is asked about first. replay.tests holds those to a saved search, and to the recorded requests of 120 longer ones. saving.tests reads them back from JSON and from bytes, including replies that were saved before a solver could give up.
+- **That widening is cheap.** With its first range raised from 100,000 to 1,000,000 in nine steps, the same search has to finish in 10 s. It takes about 0.2 s too.
+- **That saved answers, retries and widenings resume a search.** No proof says how the space is split into boxes, or which of two equally large ones is asked about first. replay.tests holds those to a saved search, and to the recorded requests of 170 longer ones. saving.tests reads them back from JSON and from bytes, including replies that were saved before a solver could give up, and steps that were saved before their type had a case for widening.
 - **The order of `confirmed_front()`** before the search is complete, and **the text** of a range, a region or a rejection.
 
-The tests also compare whole searches with a plain model after every answer. They use a solver that's right, for up to five objectives, and solvers whose answers aren't the least, for up to six. Others give up, truthfully for up to five objectives, and with any solution and floor for three.
+The tests also compare whole searches with a plain model after every answer. They use a solver that's right, for up to five objectives, and solvers whose answers aren't the least, for up to six. Others give up, truthfully for up to five objectives, and with any solution and floor for three. Both kinds that give up are also run with widenings.
 
 ## What's checked at run time
 A `Range` whose `low` is above its `high` is a caller's mistake, and panics where the range is built or changed.
