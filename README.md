@@ -176,22 +176,26 @@ Raising one limit a little takes far fewer requests than starting again. Here th
 But each end that moves adds boxes of its own. So with eight or more objectives, moving many ends can take more requests than starting again, and with forty, some thirty times as many.
 
 ## What's proved
+A point is a list with one score for each objective. An answer *shows a point to be empty* if the point is in the request and comes before the `:found` solution or the floor, comparing the objectives in order. `:none_exists` shows the whole request to be empty.
+
 Whatever the solver answers, and whenever you retry or widen:
 - No reported solution is matched or beaten on every objective by another reported one, and each is reported just as it was given. `front()` is in order of the scores.
-- No request has even one point that an earlier answer showed to be empty, or that has been set aside since the last retry.
+- No request has even one point that an earlier answer showed to be empty. A point that's set aside isn't asked about before a retry.
 - The front is called complete exactly when no box remains, set aside or not.
-- An answer is accepted exactly when it's for the open request and within its limits, and any floor fits the request and the solution. A rejected one changes nothing, and the rejection gives the first thing that's wrong: the request, then the number of scores, then each score in turn, then the same two for the floor, and last a solution that comes before the floor.
-- The boxes never overlap, and hold exactly the points within the present limits that no answer has ruled out. Each has at least one point. `unexplored()` lists them largest first.
+- An answer is accepted exactly when it's for the open request, its solution and floor are within that request, and the solution doesn't come before the floor. A rejected one changes nothing.
+- A rejection gives the first thing that's wrong, in this order: the request, the solution's number of scores, each of its scores, the floor's number of scores, each of its scores, and a solution that comes before the floor.
+- The boxes never overlap, and hold exactly the points within the present limits that no answer has shown to be empty and no reported solution matches or beats. Each has at least one point. `unexplored()` lists them largest first.
 - The points that are set aside are exactly those that remain of the requests given up on since the last retry. `set_aside()` lists their boxes largest first, and each is in `unexplored()` too.
 - The request is a largest box of those that aren't set aside, and there's none exactly when they all are. With nothing set aside, it's the first in `unexplored()`.
 - A retry leaves nothing set aside, and changes neither the front nor which points remain. With nothing set aside, it changes nothing.
 - A widening is accepted exactly when it has a range for each objective that includes the present one. A rejected one changes nothing, and the rejection gives the wrong number of ranges, or else the first objective whose range is too narrow.
-- After a widening, `limits()` gives the new limits, and nothing else changes them. The front and the boxes that are set aside stay as they were, and the other boxes gain exactly the added points that no reported solution matches or beats. Giving the present limits changes nothing.
+- `limits()` gives the first limits, or those of the latest widening that was accepted.
+- A widening leaves the front and the boxes that are set aside as they were. The only points that become unexplored are the added ones that no reported solution matches or beats. Giving the present limits changes nothing.
 - `confirmed_front()` has exactly the reported solutions that no point in a box matches or beats.
-- The requests run out: between retries, a search accepts at most as many answers as its latest limits have points. Real searches take far fewer, which is only tested.
+- The requests run out: between retries, a search accepts at most as many answers as its latest limits have points. That's a huge number, so it doesn't show that a search ends soon. How many requests one really takes is only tested.
 - None of the calls in the table under "Using it" panics or runs forever, unless the program runs out of memory or stack.
 
-If all that the solver says is true, however often it gives up and whenever you retry or widen:
+If all that the solver says is true, and your problem has the same solutions from start to finish, then however often it gives up and whenever you retry or widen:
 - Wherever you stop, each solution within the present limits is either matched or beaten by a reported one, or is in one of the boxes.
 - No solution within the present limits beats a confirmed one.
 - A complete front has exactly the unbeaten scores within the present limits.
