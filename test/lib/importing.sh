@@ -1,0 +1,38 @@
+# Helpers for the scripts that use the package as a user does, from a project of their own. This
+# project's own release can pass while theirs is refused.
+
+package=$PWD
+work=$(mktemp -d)
+trap 'rm -rf "$work"' EXIT
+
+fail() {
+  echo "$1" >&2
+  exit 1
+}
+
+# Prints the blocks in this language that are under this heading of README.md.
+readme_block() {
+  awk -v heading="## $1" -v fence="\`\`\`$2" '
+    /^## / { is_in_section = ($0 == heading) }
+    /^```/ { is_in_block = (is_in_section && $0 == fence); next }
+    is_in_block { print; has_printed = 1 }
+    END { if (!has_printed) { print "README.md has no " fence " under " heading > "/dev/stderr"; exit 1 } }
+  ' "$package/README.md"
+}
+
+# Goes to a new project with this name, which has only added the package.
+enter_new_project() {
+  cd "$work"
+  stet new "$1" tool empty > /dev/null
+  cd "$1"
+  stet add "$package" team/tradeoff > /dev/null
+}
+
+# Checks that the project's program prints just what's in this file, before its release and after.
+check_release() {
+  stet run > printed
+  diff "$1" printed
+  stet release
+  out/main > printed
+  diff "$1" printed
+}
