@@ -16,6 +16,7 @@ None.
 10. A search in which the solver never gives up pays nothing for that option, in requests or in time. The same goes for one that's never widened.
 11. The limits only grow. A widening is rejected, and changes nothing, if the number of ranges is wrong, or else if a range doesn't include the present one. The reason names the first such objective.
 12. Widening leaves the front as it is, and giving the present limits again changes nothing.
+13. A program that imports the package can be released, whatever its type of plan, and then gives the same answers as before its release.
 
 ## Other rules
 - The largest box is the one with the most whole-number points, so the units of the objectives and the width of their limits affect the order of the requests, though not the complete front's scores.

@@ -2,7 +2,7 @@
 A Stet package that maps the best compromises among several whole-number objectives, such as cost, time and risk, using your own solver, which minimizes one thing at a time. It keeps the unexplored space as a set of boxes, and asks the solver about the largest first. Out come the unbeaten compromises (the Pareto front) and the boxes where others might still hide.
 
 ## Using it
-Add it to your project with `stet add PATH/TO/THIS/FOLDER team/tradeoff`.
+Add it to your project with `stet add PATH/TO/THIS/FOLDER team/tradeoff`. For a new project, first run `stet new app tool empty`, and go to app/. Put this in src/main.stet, try it with `stet run`, and ship it with `stet release`, which builds out/main.
 
 ```stet
 import team/tradeoff { Answer, Explorer, Range, Region, Solution }
@@ -53,7 +53,7 @@ demo/main.stet has three objectives, and shows a search partway through. Build i
 You can stop after any answer, and read what's known so far. To resume later, give a new explorer the first limits, and then the same requests, answers, retries and widenings in order. You can save them in a record of your own, such as `data Reply is Json, Bytes { request: Region, answer: Answer<Text> }`.
 
 ## Raising the budget
-You can widen the limits at any time, even once the front is complete, and keep all that's known. Give a range for each objective that includes its present one. Either end may move. This starts the trips above with a budget of 100, and then raises it to 500:
+You can widen the limits at any time, even once the front is complete, and keep all that's known. Give a range for each objective that includes its present one. Either end may move. Put this in place of the `main` above, to start with a budget of 100 and then raise it to 500:
 ```stet
 fn finish(edit explorer: Explorer<Text>) {
   while explorer.next_request() is some(request) { explorer.answer(request, solve(request)) }
@@ -209,6 +209,7 @@ The proofs cover any number of objectives and any scores. They're checked for th
 - **That giving up is cheap.** Giving up on every third request, the search with five objectives above has to finish in 10 s. It takes about 0.2 s.
 - **That widening is cheap.** With its first range raised from 100,000 to 1,000,000 in nine steps, the same search has to finish in 10 s. It takes about 0.2 s too.
 - **That saved answers, retries and widenings resume a search.** No proof says how the space is split into boxes, or which of two equally large ones is asked about first. replay.tests holds those to a saved search, and to the recorded requests of 170 longer ones. saving.tests reads them back from JSON and from bytes, including replies that were saved before a solver could give up, and steps that were saved before their type had a case for widening.
+- **That a program which imports the package can be released,** and then gives the same answers. The tests release the first two programs on this page, the demo, and one that makes every call with five types of plan.
 - **The order of `confirmed_front()`** before the search is complete, and **the text** of a range, a region or a rejection.
 
 The tests also compare whole searches with a plain model after every answer. They use a solver that's right, for up to five objectives, and solvers whose answers aren't the least, for up to six. Others give up, truthfully for up to five objectives, and with any solution and floor for three. Both kinds that give up are also run with widenings.

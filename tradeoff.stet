@@ -10,7 +10,9 @@
 
 pub module
 
-// A panic would lose a search that may have taken the solver hours.
+// A panic would lose a search that may have taken the solver hours. An importer's release proves
+// the generic functions' guards again, and is refused if one needs the package's claims. So what
+// those functions call has a `proved require`, and not a `require`. test/plans.sh checks this.
 must only panic explicitly
 
 import ./front as fronts { Front }
@@ -239,9 +241,9 @@ pub fn Explorer.answer(edit self, request: Region, take answer: Answer<Plan>) fa
     :gave_up(best, floor) => {
       if best is some(solution) { check_limits(request, solution.scores) }
       check_floor(request, floor)
-      if best is some(solution) and solution.scores[..floor.size] < floor {
-        fail :solution_before_floor
-      }
+
+      // Scores that start with the whole floor are at least as long, so they don't come before it.
+      if best is some(solution) and solution.scores < floor { fail :solution_before_floor }
 
       @space.set_largest_aside(floor)
       best

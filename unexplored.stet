@@ -78,7 +78,7 @@ pub fn Unexplored.aside_largest_first(self) -> List<Region> {
 
 // Whether any unexplored point matches or beats these scores.
 pub fn Unexplored.reaches(self, scores: [Int]) -> Bool {
-  require scores.size == @objective_count
+  proved require scores.size == @objective_count
   claim if not result {
     every point: List<Int> { not (@holds(point) and matches_or_beats(point, scores)) }
   }
@@ -114,7 +114,7 @@ pub fn Unexplored.remove_up_to(edit self, least: [Int]) {
 
 // Removes, from every box, the points that these scores match or beat.
 pub fn Unexplored.remove_beaten_by(edit self, scores: [Int]) {
-  require scores.size == @objective_count
+  proved require scores.size == @objective_count
   claim every point: List<Int> {
     @holds(point) == ((old self).holds(point) and not matches_or_beats(scores, point))
   }
