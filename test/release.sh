@@ -3,6 +3,14 @@
 set -eu
 . test/lib/importing.sh
 
+# Every program in README.md has to be run. test/saving_loop.sh has the last of these.
+awk '/^## / { heading = $0 } /^```stet/ { print heading }' README.md > "$work/headings"
+diff - "$work/headings" <<'END'
+## Using it
+## Raising the budget
+## When the solver runs out of time
+END
+
 stet run demo/main.stet > "$work/demo_output"
 
 enter_new_project first

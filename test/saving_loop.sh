@@ -38,6 +38,12 @@ check_loop() {
   sh -e commands
   check_runs stet run
   check_runs out/main
+
+  # However much of the file is lost, the rest is neither trusted nor overwritten.
+  for size in $(seq 0 $(($(wc -c < whole) - 1))); do
+    head -c "$size" whole > "$file"
+    check_refused out/main
+  done
 }
 
 enter_new_project json
@@ -53,3 +59,7 @@ awk '
   NR > FNR { if ($0 in new) printf "%s", new[$0]; else print }
 ' changes ../json/src/main.stet > src/main.stet
 check_loop steps.bin
+
+# Nor is a file in the other form.
+cp ../json/whole steps.bin
+check_refused out/main
