@@ -97,15 +97,37 @@ Giving up is rejected if the floor has more scores than there are objectives, if
 
 What's left of the request is set aside, and the search goes on with the other boxes. A box that's set aside keeps the front incomplete, and keeps any solution that it could beat unconfirmed. Later finds still cut it, but it isn't asked about until you call `retry()`. So when there's no request, check `is_complete()`.
 
-This loop doubles the solver's time at each retry. It saves each step, so that if it's stopped, the next run goes on from the same place with the same time limit. To raise the budget between runs, change `limits`, and leave `first_limits` as they were.
+This loop doubles the solver's time at each retry. It saves each step, so that if it's stopped, the next run goes on from the same place with the same time limit. For a new search, make `first_limits` and `limits` the same. To raise the budget between runs, change just `limits`, as has been done here. This is a whole src/main.stet:
 ```stet
 import io
 import json { Json }
-import team/tradeoff { Answer, Explorer, Range, Region }
+import team/tradeoff { Answer, Explorer, Range, Region, Solution }
 
-// To save the steps as bytes, write `is Bytes`, and use `bytes` in place of `json`.
+const trips: List<Solution<Text>> = [
+  Solution { scores: [30, 9], plan: "bus" },
+  Solution { scores: [80, 6], plan: "car" },
+  Solution { scores: [70, 4], plan: "train" },
+  Solution { scores: [200, 1], plan: "plane" },
+]
+
+// Your solver goes here, and gives up when its time runs out. This one pretends to need 15 seconds.
+fn solve(request: Region, time_limit: Duration) -> Answer<Text> {
+  if time_limit < 15s { return :gave_up(none, []) }
+  allowed = trips.filter(trip => request.contains(trip.scores))
+  best = allowed.min_by(trip => trip.scores) else return :none_exists
+  :found(best)
+}
+
 type Step = answered(Region, Answer<Text>) | retried | widened(List<Range>)
 Step is Json
+
+const file: Path = "steps.json"
+
+// A file that doesn't read back has to stop the run, or the next save would overwrite it.
+fn saved_steps() -> List<Step> {
+  if not io.exists(file) { return [] }
+  json.decode<List<Step>>(io.read(file))
+}
 
 type Search { explorer: Explorer<Text>, time_limit: Duration }
 
@@ -121,18 +143,16 @@ fn Search.apply(edit self, step: Step) {
 }
 
 fn main() {
-  file: Path = "steps.json"
   first_limits = [Range { low: 0, high: 100 }, Range { low: 0, high: 24 }]
   limits = [Range { low: 0, high: 500 }, Range { low: 0, high: 24 }]
   var search = Search { explorer: Explorer.new(first_limits), time_limit: 10s }
-  var steps = if io.exists(file) { json.decode<List<Step>>(io.read(file)) } else { List<Step>() }
+  var steps = saved_steps()
   for step in steps { search.apply(step) }
 
   while search.explorer.limits() != limits or not search.explorer.is_complete() {
     step: Step = if search.explorer.limits() != limits {
       :widened(limits)
     } else if search.explorer.next_request() is some(request) {
-      // Your solver goes here, and gives up when its time runs out.
       :answered(request, solve(request, search.time_limit))
     } else {
       :retried
@@ -146,6 +166,33 @@ fn main() {
   for trip in search.explorer.front() { Console.print("{trip.plan}: {trip.scores}") }
 }
 ```
+To save bytes in place of JSON, change these lines:
+```diff
+-import json { Json }
++import bytes { Bytes }
+
+-Step is Json
++Step is Bytes
+
+-const file: Path = "steps.json"
++const file: Path = "steps.bin"
++data UnreadableSteps {}
+
+-  json.decode<List<Step>>(io.read(file))
++  bytes.try_decode<List<Step>>(io.read(file)) else fail UnreadableSteps {}
+
+-    io.save(file, json.encode(steps))
++    io.save(file, bytes.encode(steps))
+```
+Either form needs permission to write its file, which the first of these commands gives. The last two are for when you ship.
+```sh
+stet needs --fix  # Adds `may edit steps.json`, or steps.bin, to package.stet.
+stet run
+stet accept       # Records the types that are saved as bytes. Commit saved/ if it's made.
+stet release
+```
+It prints the bus, the train and the plane, as the first program does. If the saved file doesn't read back, it stops with a failure, and leaves the file as it was.
+
 The requests always run out between retries, but this loop only ends once the solver has had long enough for every box. It also rewrites the whole file at each step, so for many thousands of quick requests, save less often.
 
 ## What it costs
@@ -209,7 +256,8 @@ The proofs cover any number of objectives and any scores. They're checked for th
 - **That giving up is cheap.** Giving up on every third request, the search with five objectives above has to finish in 10 s. It takes about 0.2 s.
 - **That widening is cheap.** With its first range raised from 100,000 to 1,000,000 in nine steps, the same search has to finish in 10 s. It takes about 0.2 s too.
 - **That saved answers, retries and widenings resume a search.** No proof says how the space is split into boxes, or which of two equally large ones is asked about first. replay.tests holds those to a saved search, and to the recorded requests of 170 longer ones. saving.tests reads them back from JSON and from bytes, including replies that were saved before a solver could give up, and steps that were saved before their type had a case for widening.
-- **That a program which imports the package can be released,** and then gives the same answers. The tests release the first two programs on this page, the demo, and one that makes every call with five types of plan.
+- **That a program which imports the package can be released,** and then gives the same answers. The tests release the programs on this page, the demo, and one that makes every call with five types of plan.
+- **That the saving loop runs as told,** for JSON and for bytes, and refuses a file that's cut short anywhere, without changing it.
 - **The order of `confirmed_front()`** before the search is complete, and **the text** of a range, a region or a rejection.
 
 The tests also compare whole searches with a plain model after every answer. They use a solver that's right, for up to five objectives, and solvers whose answers aren't the least, for up to six. Others give up, truthfully for up to five objectives, and with any solution and floor for three. Both kinds that give up are also run with widenings.
