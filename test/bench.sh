@@ -10,21 +10,7 @@ stet build bench/main.stet -o "$work/bench"
 "$work/bench" > "$work/output"
 sed 's/, [0-9]* ms$//' "$work/output" > "$work/counts"
 
-diff - "$work/counts" <<'END'
-2 objectives, 10000 compromises: 10001 requests
-3 objectives, 10000 compromises: 38901 requests
-4 objectives, 1000 compromises: 20209 requests
-5 objectives, 300 compromises: 35562 requests
-6 objectives, 100 compromises: 36859 requests
-8 objectives, 60 compromises: 173498 requests
-giving up, 5 objectives, 300 compromises: 38701 requests
-giving up, 8 objectives, 60 compromises: 78887 requests
-widening from 100000, 5 objectives, 300 compromises: 29929 more requests
-widening from 900000, 2 objectives, 10000 compromises: 994 more requests
-widening from 900000, 4 objectives, 1000 compromises: 2073 more requests
-widening from 900000, 5 objectives, 300 compromises: 4272 more requests
-widening from 900000, 8 objectives, 60 compromises: 34296 more requests
-END
+diff bench/main.expected "$work/counts"
 
 # This search takes about a second, so this limit leaves room for a much slower machine.
 ms=$(sed -n 's/^8 objectives.*, \([0-9]*\) ms$/\1/p' "$work/output")
