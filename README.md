@@ -80,6 +80,7 @@ up to 500: bus, train, plane
 - The request is then the largest box that isn't set aside, even if another was open. So if your solver is still at work, give its answer before you widen, or it may be rejected.
 - Widening isn't a retry. What's set aside stays so, and nothing more is set aside.
 - Giving the present limits again changes nothing.
+- Widening can cost more than starting again. See "What it costs".
 
 To save a widening, save its `List<Range>` among the other steps, as the loop under "When the solver runs out of time" does.
 
@@ -196,7 +197,9 @@ It prints the bus, the train and the plane, as the first program does. If the sa
 The requests always run out between retries, but this loop only ends once the solver has had long enough for every box. It also rewrites the whole file at each step, so for many thousands of quick requests, save less often.
 
 ## What it costs
-If the solver never gives up and you never widen, two objectives take at most one request for each compromise, and one more. With more objectives, the requests grow quickly. These figures are from bench/main.stet, where every solution is a compromise, and leave out the solver's time.
+If the solver never gives up and you never widen, two objectives take at most one request for each compromise, and one more. Beyond that, **the tables here are examples, and not bounds.** Your problem can take many times the requests of another with as many objectives and compromises.
+
+These figures are from bench/main.stet, where the scores are random and every solution is a compromise. The times leave out the solver's.
 
 | Objectives | Compromises | Requests | Time in the package |
 |-:|-:|-:|-:|
@@ -207,11 +210,9 @@ If the solver never gives up and you never widen, two objectives take at most on
 | 6 | 100 | 36,859 | 0.2 s |
 | 8 | 60 | 173,498 | 0.9 s |
 
-With three or more objectives, beaten solutions cost requests too, so a small front doesn't mean a short search. While the solution that beats them waits in a small box, the solver may be asked to find thousands of them in larger ones. If you stop early, most of `front()` can be such solutions, so rely on `confirmed_front()`.
+Each find is compared with every box and every reported solution that comes after it. On these problems, three objectives with 30,000 compromises take about 40 s.
 
-Each find is compared with every box and every reported solution that comes after it, so with three or more objectives the package's time grows with the square of the finds. Three objectives with 30,000 compromises take about 40 s.
-
-Raising one limit a little takes far fewer requests than starting again. Here the first objective's upper end goes from 900,000 to 1,000,000, once the front is complete:
+On the same problems, widening once takes fewer requests than starting again. Here the first objective's upper end goes from 900,000 to 1,000,000, once the front is complete:
 
 | Objectives | Compromises | Requests after widening | Starting again |
 |-:|-:|-:|-:|
@@ -220,7 +221,29 @@ Raising one limit a little takes far fewer requests than starting again. Here th
 | 5 | 300 | 4,272 | 35,562 |
 | 8 | 60 | 34,296 | 173,498 |
 
-But each end that moves adds boxes of its own. So with eight or more objectives, moving many ends can take more requests than starting again, and with forty, some thirty times as many.
+### When it costs far more
+- **The front is regular.** With three or more objectives, compromises that are evenly spaced along lines can take requests that grow with the square of their number, though no solution is beaten. The package's own time grows faster still.
+- **Many solutions are beaten.** While the solution that beats them waits in a small box, the solver may be asked to find them in larger ones. That happens with three or more objectives, and with two after a widening, even one that comes before any answer. If you stop early, most of `front()` can be such solutions, so rely on `confirmed_front()`.
+- **You widen a regular front.** Even raising one limit by 1 can take far more requests than starting again. With 2,000 compromises below, the `widen` call alone can take 10 s.
+- **You widen in many steps, or move many ends.** Each end adds boxes of its own, each time that it moves. That costs time and memory too: with forty objectives below, the one `widen` call can take 12 s.
+
+These searches are from bench/costly.stet. After a widening, only the further requests are counted.
+
+| Search | Compromises | Requests | Done another way | Requests then |
+|-|-:|-:|-|-:|
+| Three objectives, a front of two lines | 1,000 | 65,387 | Swapping the last two objectives | 2,926 |
+| The same, twice as large | 2,000 | 255,776 | Swapping the last two objectives | 5,854 |
+| Three objectives, 10,000 beaten solutions | 2 | 10,004 | | |
+| Two objectives, 10,000 beaten solutions, widened before any answer | 1 | 7,455 | Starting with the wider limits | 1 |
+| Five objectives, a front of two lines, one limit raised by 1 | 200 | 10,560 | Starting again | 2,757 |
+| The same, ten times as large | 2,000 | 1,005,600 | Starting again | 27,777 |
+| Five objectives, random, 900,000 raised to 1,000,000 in 100 steps | 300 | 89,595 | Widening in one step | 4,272 |
+| Forty objectives, every upper end raised by 1 | 4 | 979,335 | Starting again | 30,133 |
+
+### What you can do about it
+- **Try the objectives in another order,** on a small version of your problem if you can. The compromises are the same. It's a new search, so your solver has to minimize in that order, and saved steps don't carry over.
+- **Widen once, and not in many steps.** If you know the limits that you'll need, start with them.
+- **Count the boxes after widening,** with `unexplored().size`, before you spend solver time, and start again if that looks cheaper. Compare that count with the requests that the search has taken so far. It's only a guide: an empty box takes one request, unless a find rules it out first, but one with solutions in it can take many. To start the saving loop again, move its file away, and make `first_limits` the same as `limits`.
 
 ## What's proved
 A point is a list with one score for each objective. An answer *shows a point to be empty* if the point is in the request and comes before the `:found` solution or the floor, comparing the objectives in order. `:none_exists` shows the whole request to be empty.
@@ -250,11 +273,11 @@ If all that the solver says is true, and your problem has the same solutions fro
 The proofs cover any number of objectives and any scores. They're checked for three types of plan: Int, Text, and a record that holds a list and a map. The package only moves and copies a plan, but other types aren't proved. The proofs assume the claims of Stet's `big` and standard libraries. The laws about whole searches are in proved.stet.
 
 ## What's only tested
-- **How many requests a search takes.** That's the limit for two objectives and the counts in the tables above, but not the times, or the cost of moving many ends.
+- **How many requests a search takes.** That's the limit for two objectives and each count on this page, but not the times. No test says how costly a search can get.
 - **That a search with no widening makes the same requests as in earlier versions.**
-- **That an answer's time grows no faster than the number of boxes,** for four to forty objectives, in searches with no giving up.
-- **That giving up is cheap.** Giving up on every third request, the search with five objectives above has to finish in 10 s. It takes about 0.2 s.
-- **That widening is cheap.** With its first range raised from 100,000 to 1,000,000 in nine steps, the same search has to finish in 10 s. It takes about 0.2 s too.
+- **That an answer's time grows no faster than the number of boxes,** on the benchmark's random problems with four to forty objectives, in searches with no giving up or widening.
+- **The time of one search that gives up.** Giving up on every third request, the benchmark's search with five objectives has to finish in 10 s. It takes about 0.2 s.
+- **The time of one search that's widened.** With its first range raised from 100,000 to 1,000,000 in nine steps, the same search has to finish in 10 s. It takes about 0.2 s too.
 - **That saved answers, retries and widenings resume a search.** No proof says how the space is split into boxes, or which of two equally large ones is asked about first. replay.tests holds those to a saved search, and to the recorded requests of 170 longer ones. saving.tests reads them back from JSON and from bytes, including replies that were saved before a solver could give up, and steps that were saved before their type had a case for widening.
 - **That a program which imports the package can be released,** and then gives the same answers. The tests release the programs on this page, the demo, and one that makes every call with five types of plan.
 - **That the saving loop runs as told,** for JSON and for bytes, and refuses a file that's cut short anywhere, without changing it.
