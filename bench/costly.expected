@@ -15,3 +15,4 @@ two objectives, 1 compromises: 1 requests
 two objectives, widened, 1 compromises: 7455 requests
 40 upper ends raised by 1, 4 compromises: 979335 requests
 started again, 4 compromises: 30133 requests
+stopped with 47 confirmed, 10000 compromises: 35010 requests

@@ -44,6 +44,10 @@ fn Search.widen(edit self, ranges: [Range]) {
 // Finishes the search, which has to end with this front, and prints its cost.
 fn Search.report(edit self, name: Str, front: [List<Int>]) {
   @finish()
+  @report_so_far(name, front)
+}
+
+fn Search.report_so_far(self, name: Str, front: [List<Int>]) {
   if @explorer.front().map(found => found.scores) != front { panic("the front is wrong") }
   Console.print("{name}, {front.size} compromises: {@requests} requests, {@spent.ms()} ms")
 }
@@ -134,6 +138,13 @@ fn measure_moving_every_end(objectives: Size, count: Size) {
   search.report("started again", front)
 }
 
+fn measure_stopping_early() {
+  front = compromises(3, 10_000)
+  var search = Search.new(limits(3), front)
+  for _ in 0..35_010 { search.answer_next() }
+  search.report_so_far("stopped with {search.explorer.confirmed_front().size} confirmed", front)
+}
+
 fn main() {
   for n in [500, 1000] { measure_orders(n) }
   measure_beaten_solutions()
@@ -141,4 +152,5 @@ fn main() {
   for steps in [1, 100] { measure_many_raises(steps) }
   measure_two_objectives()
   measure_moving_every_end(40, 4)
+  measure_stopping_early()
 }
