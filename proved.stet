@@ -137,6 +137,15 @@ pub fn search<Plan: Owned + Copy>(
     }
   }
 
+  // Only a solution in one of the boxes can beat a reported one, confirmed or not.
+  claim every solution in result.front() {
+    every other in feasible {
+      if limits_of(result).holds(other) and matches_or_beats(other, solution.scores) {
+        other == solution.scores or any region in result.unexplored() { region.holds(other) }
+      }
+    }
+  }
+
   // A confirmed solution is unbeaten even by those that haven't been found.
   claim every solution in result.confirmed_front() {
     is_unbeaten(solution.scores, limits_of(result), feasible)
