@@ -50,7 +50,7 @@ demo/main.stet has three objectives, and shows a search partway through. Build i
 | `set_aside()` | Returns just the boxes that are set aside, largest first. |
 | `is_complete()` | Says whether no box remains. |
 
-You can stop after any answer, and read what's known so far. To resume later, give a new explorer the first limits, and then the same requests, answers, retries and widenings in order. You can save them in a record of your own, such as `data Reply is Json, Bytes { request: Region, answer: Answer<Text> }`.
+You can stop after any answer, and read what's known so far (see "Stopping early"). To resume later, give a new explorer the first limits, and then the same requests, answers, retries and widenings in order. You can save them in a record of your own, such as `data Reply is Json, Bytes { request: Region, answer: Answer<Text> }`.
 
 ## Raising the budget
 You can widen the limits at any time, even once the front is complete, and keep all that's known. Give a range for each objective that includes its present one. Either end may move. Put this in place of the `main` above, to start with a budget of 100 and then raise it to 500:
@@ -223,7 +223,7 @@ On the same problems, widening once takes fewer requests than starting again. He
 
 ### When it costs far more
 - **The front is regular.** With three or more objectives, compromises that are evenly spaced along lines can take requests that grow with the square of their number, though no solution is beaten. The package's own time grows faster still.
-- **Many solutions are beaten.** While the solution that beats them waits in a small box, the solver may be asked to find them in larger ones. That happens with three or more objectives, and with two after a widening, even one that comes before any answer. If you stop early, most of `front()` can be such solutions, so rely on `confirmed_front()`.
+- **Many solutions are beaten.** While the solution that beats them waits in a small box, the solver may be asked to find them in larger ones. That happens with three or more objectives, and with two after a widening, even one that comes before any answer.
 - **You widen a regular front.** Even raising one limit by 1 can take far more requests than starting again. With 2,000 compromises below, the `widen` call alone can take 10 s.
 - **You widen in many steps, or move many ends.** Each end adds boxes of its own, each time that it moves. That costs time and memory too: with forty objectives below, the one `widen` call can take 12 s.
 
@@ -244,6 +244,16 @@ These searches are from bench/costly.stet. After a widening, only the further re
 - **Try the objectives in another order,** on a small version of your problem if you can. The compromises are the same. It's a new search, so your solver has to minimize in that order, and saved steps don't carry over.
 - **Widen once, and not in many steps.** If you know the limits that you'll need, start with them.
 - **Count the boxes after widening,** with `unexplored().size`, before you spend solver time, and start again if that looks cheaper. Compare that count with the requests that the search has taken so far. It's only a guide: an empty box takes one request, unless a find rules it out first, but one with solutions in it can take many. To start the saving loop again, move its file away, and make `first_limits` the same as `limits`.
+
+## Stopping early
+**`confirmed_front()` can be nearly empty until the very end,** since one small box can keep many solutions unconfirmed. The benchmark's search with three objectives takes 38,901 requests. After 35,010 requests, or nine tenths, `front()` has all 10,000 compromises, and only 47 of them are confirmed.
+
+So don't discard the unconfirmed ones. If your solver is right, you can rely on this much of `front()`:
+- Each is a real solution within the limits, and nothing found so far beats it.
+- Any solution within the limits that beats one of them is in a box of `unexplored()`.
+- So is any solution within the limits that none of them matches or beats.
+
+But an unconfirmed solution may not be a compromise. On a problem with many beaten solutions, most of `front()` can turn out to be beaten, and only going on with the search shows which.
 
 ## What's proved
 A point is a list with one score for each objective. An answer *shows a point to be empty* if the point is in the request and comes before the `:found` solution or the floor, comparing the objectives in order. `:none_exists` shows the whole request to be empty.
@@ -266,8 +276,9 @@ Whatever the solver answers, and whenever you retry or widen:
 - None of the calls in the table under "Using it" panics or runs forever, unless the program runs out of memory or stack.
 
 If all that the solver says is true, and your problem has the same solutions from start to finish, then however often it gives up and whenever you retry or widen:
+- Only real solutions within the present limits are reported.
 - Wherever you stop, each solution within the present limits is either matched or beaten by a reported one, or is in one of the boxes.
-- No solution within the present limits beats a confirmed one.
+- No solution within the present limits beats a confirmed one. Any that beats an unconfirmed one is in one of the boxes.
 - A complete front has exactly the unbeaten scores within the present limits.
 
 The proofs cover any number of objectives and any scores. They're checked for three types of plan: Int, Text, and a record that holds a list and a map. The package only moves and copies a plan, but other types aren't proved. The proofs assume the claims of Stet's `big` and standard libraries. The laws about whole searches are in proved.stet.

@@ -341,8 +341,8 @@ pub fn Explorer.front(self) -> [Solution<Plan>] {
   @found.solutions
 }
 
-// Returns the part of the front that no later find within the present limits can beat, for a caller
-// who stops early.
+// Returns the part of the front that no later find within the present limits can beat. That can be
+// very little of it until the search is nearly complete, even once every compromise is found.
 pub fn Explorer.confirmed_front<Plan: Owned + Copy>(self) -> List<Solution<Plan>> {
   claim every solution in result {
     any reported in @front() { identical(solution, reported) }
