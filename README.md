@@ -212,7 +212,7 @@ These figures are from bench/main.stet, where the scores are random and every so
 
 Each find is compared with every box and every reported solution that comes after it. On these problems, three objectives with 30,000 compromises take about 40 s.
 
-On the same problems, widening once takes fewer requests than starting again. Here the first objective's upper end goes from 900,000 to 1,000,000, once the front is complete:
+Widening can take fewer requests than starting again, as it does on four of these problems when the first objective's upper end goes from 900,000 to 1,000,000 in one step, once the front is complete:
 
 | Objectives | Compromises | Requests after widening | Starting again |
 |-:|-:|-:|-:|
@@ -224,7 +224,7 @@ On the same problems, widening once takes fewer requests than starting again. He
 ### When it costs far more
 - **The front is regular.** With three or more objectives, compromises that are evenly spaced along lines can take requests that grow with the square of their number, though no solution is beaten. The package's own time grows faster still.
 - **Many solutions are beaten.** While the solution that beats them waits in a small box, the solver may be asked to find them in larger ones. That happens with three or more objectives, and with two after a widening, even one that comes before any answer.
-- **You widen a regular front.** Even raising one limit by 1 can take far more requests than starting again. With 2,000 compromises below, the `widen` call alone can take 10 s.
+- **You widen a regular front, or one with many objectives.** Even raising one limit by 1 can take more requests than starting again, and on a regular front, far more. With 2,000 compromises below, the `widen` call alone can take 10 s.
 - **You widen in many steps, or move many ends.** Each end adds boxes of its own, each time that it moves. That costs time and memory too: with forty objectives below, the one `widen` call can take 12 s.
 
 These searches are from bench/costly.stet. After a widening, only the further requests are counted.

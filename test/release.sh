@@ -1,5 +1,5 @@
 #!/bin/sh
-# Releases README.md's first two programs and the demo, each from a project that imports the package.
+# Releases README.md's first two programs and the demo, from projects that import the package.
 set -eu
 . test/lib/importing.sh
 

@@ -16,8 +16,8 @@ readme_block() {
     /^## / { is_in_section = ($0 == heading) }
     /^```/ { is_in_block = (is_in_section && $0 == fence); next }
     is_in_block { print; has_printed = 1 }
-    END { if (!has_printed) { print "README.md has no " fence " under " heading > "/dev/stderr"; exit 1 } }
-  ' "$package/README.md"
+    END { exit !has_printed }
+  ' "$package/README.md" || fail "README.md has no $2 block under \"$1\""
 }
 
 # Goes to a new project with this name, which has only added the package.
