@@ -1,16 +1,8 @@
 // A solver that runs out of time gives up on a request, and the caller retries later.
 
 import big
-import ./helpers { box, points_of, points_of_all }
-import ./tradeoff { Answer, Explorer, Range, Region, Rejection, Solution }
-
-const square = box([(0, 9), (0, 9)])
-
-fn solution(scores: [Int]) -> Solution<Text> { Solution { scores, plan: "{scores}" } }
-
-fn scores_of(solutions: [Solution<Text>]) -> List<List<Int>> {
-  solutions.map(solution => solution.scores)
-}
+import ./helpers { box, cube, digits, points_of, points_of_all, scores_of, solution, square }
+import ./tradeoff { Explorer, Region, Rejection }
 
 fn sizes_of(regions: [Region]) -> List<Int> { regions.map(region => points_of(region).size) }
 
@@ -96,8 +88,6 @@ fn rejection_of(best: List<Int>?, floor: [Int]) -> Rejection? {
   none
 }
 
-const digits = Range { low: 0, high: 9 }
-
 test rejection_of {
   [5], [1, 2, 3]   => :wrong_score_count(2, 1)
   [5, 10], [12]    => :outside_limits(1, 10, digits)
@@ -113,7 +103,6 @@ const next_box = box([(1, 9), (0, 2), (0, 9)])
 
 // Returns a search that has one solution, has given up on `hard_box`, and asks about `next_box`.
 fn partway() -> Explorer<Text> {
-  cube = box([(0, 9), (0, 9), (0, 9)])
   var explorer = Explorer<Text>.new(cube.ranges)
   explorer.answer(cube, :found(solution([0, 3, 6])))
   explorer.answer(hard_box, :gave_up(none, []))

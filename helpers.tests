@@ -1,6 +1,11 @@
 // Helpers that the tests share. They call none of the package's functions.
 
+import ./front { Solution }
 import ./region { Range, Region }
+
+pub const digits = Range { low: 0, high: 9 }
+pub const square = Region { ranges: [digits, digits] }
+pub const cube = Region { ranges: [digits, digits, digits] }
 
 pub fn box(ends: [(Int, Int)]) -> Region {
   Region { ranges: ends.map(((low, high)) => Range { low, high }) }
@@ -51,4 +56,11 @@ pub fn is_no_worse(scores: [Int], other: [Int]) -> Bool {
   }
 
   true
+}
+
+// The plan spells out the scores, so that a plan which ends up with the wrong ones is noticed.
+pub fn solution(scores: [Int]) -> Solution<Text> { Solution { scores, plan: "{scores}" } }
+
+pub fn scores_of<Plan: Owned>(solutions: [Solution<Plan>]) -> List<List<Int>> {
+  solutions.map(one => one.scores)
 }

@@ -1,5 +1,7 @@
 import random
-import ./helpers { SmallBox, SmallPoint, box, box_around, is_no_worse, points_of, points_of_all }
+import ./helpers {
+  SmallBox, SmallPoint, box, box_around, cube, is_no_worse, points_of, points_of_all, square,
+}
 
 expect "{box([(-3, 4), (7, 7)])}" == "-3..=4 x 7..=7"
 
@@ -8,7 +10,6 @@ test "a region contains exactly its points" (small: SmallBox, point: SmallPoint)
 }
 
 test "a region contains no point with too few or too many scores" {
-  square = box([(0, 9), (0, 9)])
   expect not square.contains([1]) and not square.contains([1, 1, 1])
 }
 
@@ -21,8 +22,7 @@ test "the widest ranges have an exact volume" {
   expect box([widest, widest, widest]).volume() == big.Integer.from_int(2).pow(192)
 }
 
-expect box([(0, 9), (0, 9)]).parts_unbeaten_by([3, 5])
-  == [box([(0, 2), (0, 9)]), box([(3, 9), (0, 4)])]
+expect square.parts_unbeaten_by([3, 5]) == [box([(0, 2), (0, 9)]), box([(3, 9), (0, 4)])]
 
 test "a cut keeps each unbeaten point once" (small: SmallBox, point: SmallPoint) {
   (whole, scores) = (small.region(), point.list())
@@ -30,7 +30,7 @@ test "a cut keeps each unbeaten point once" (small: SmallBox, point: SmallPoint)
   expect points_of_all(whole.parts_unbeaten_by(scores)) == unbeaten
 }
 
-expect box([(0, 9), (0, 9)]).parts_after([3, 5]) == [box([(4, 9), (0, 9)]), box([(3, 3), (6, 9)])]
+expect square.parts_after([3, 5]) == [box([(4, 9), (0, 9)]), box([(3, 3), (6, 9)])]
 
 test "a cut keeps each later point once" (small: SmallBox) {
   whole = small.region()
@@ -51,13 +51,12 @@ test "a floor keeps each point that doesn't come before it once" (small: SmallBo
 }
 
 test "a floor doesn't split a box where its scores are the lowest" {
-  cube = box([(0, 9), (0, 9), (0, 9)])
   size = each(1..=3)
   expect cube.parts_from([0, 0, 0][..size]) == [cube]
   expect cube.parts_from([3, 0, 0][..size]) == [box([(3, 9), (0, 9), (0, 9)])]
 }
 
-expect box([(0, 11), (-2, 9)]).parts_outside(box([(0, 9), (0, 9)]))
+expect box([(0, 11), (-2, 9)]).parts_outside(square)
   == [box([(10, 11), (-2, 9)]), box([(0, 9), (-2, -1)])]
 
 test "a cut keeps each point outside an inner box once" (small: SmallBox, other: SmallBox) {
@@ -85,7 +84,7 @@ test "boxes are joined for as long as any two share a whole face" {
     box([(5, 9), (0, 4)]),
     box([(0, 4), (5, 9)]),
   ]
-  expect joined(quarters) == [box([(0, 9), (0, 9)])]
+  expect joined(quarters) == [square]
 }
 
 test "boxes that have a gap, overlap or share part of a face aren't joined" {

@@ -6,13 +6,13 @@
 import codec
 import random
 import sha256
-import ./helpers { box, points_of }
+import ./helpers { box, points_of, scores_of, solution }
 import ./tradeoff { Answer, Explorer, Region, Solution }
 
 data Reply { request: Region, answer: Answer<Text> }
 
 fn found(ends: [(Int, Int)], scores: [Int]) -> Reply {
-  Reply { request: box(ends), answer: :found(Solution { scores, plan: "{scores}" }) }
+  Reply { request: box(ends), answer: :found(solution(scores)) }
 }
 
 fn none_exists(ends: [(Int, Int)]) -> Reply { Reply { request: box(ends), answer: :none_exists } }
@@ -26,7 +26,7 @@ fn replay(limits: Region, replies: [Reply]) -> Explorer<Text> {
 // `feasible` has to be in order.
 fn right_answer(request: Region, feasible: [List<Int>]) -> Answer<Text> {
   least = feasible.first_where(scores => request.contains(scores)) else return :none_exists
-  :found(Solution { scores: least, plan: "{least}" })
+  :found(solution(least))
 }
 
 // Answers the remaining requests.
@@ -79,8 +79,7 @@ test "a saved search is accepted, though two of its boxes were equally large" {
   ]
   explorer = replay(box([(0, 2), (0, 2), (0, 2)]), saved)
   expect explorer.is_complete()
-  expect explorer.front().map(solution => solution.scores)
-    == [[0, 1, 2], [0, 2, 1], [1, 1, 1], [2, 0, 2], [2, 2, 0]]
+  expect scores_of(explorer.front()) == [[0, 1, 2], [0, 2, 1], [1, 1, 1], [2, 0, 2], [2, 2, 0]]
 }
 
 // Some changes to the order only show in searches that are too long to write out.

@@ -1,7 +1,9 @@
 // Whole searches, with solvers that are right and solvers that aren't, compared with a plain model.
 
 import random
-import ./helpers { SmallBox, SmallPoint, box, box_around, is_no_worse, points_of, points_of_all }
+import ./helpers {
+  SmallBox, SmallPoint, box, box_around, is_no_worse, points_of, points_of_all, scores_of,
+}
 import ./tradeoff { Answer, Explorer, Region, Solution }
 
 // The front by its definition.
@@ -102,10 +104,6 @@ fn Search.compare(self) {
     == front.filter(scores => not @unknown.any(point => is_no_worse(point, scores)))
 }
 
-fn scores_of(solutions: [Solution<Int>]) -> List<List<Int>> {
-  solutions.map(solution => solution.scores)
-}
-
 // A solution's plan is its position in `feasible`.
 fn solution_at(scores: [Int], feasible: [List<Int>]) -> Solution<Int> {
   Solution { scores, plan: feasible.find(scores) else panic("it's feasible") }
@@ -136,15 +134,15 @@ test "a search finds the front within any limits" (limits: SmallBox, feasible: L
 }
 
 test "a search finds the front of every problem in a cube of eight points" {
-  cube = box([(0, 1), (0, 1), (0, 1)])
-  points = points_of(cube)
+  limits = box([(0, 1), (0, 1), (0, 1)])
+  points = points_of(limits)
   for chosen in 0..256 {
     var feasible = List<List<Int>>()
     for bit, point in points {
       if (chosen >> bit) & 1 == 1 { feasible.push(point) }
     }
 
-    check_search(cube, feasible)
+    check_search(limits, feasible)
   }
 }
 

@@ -1,16 +1,8 @@
 // A caller widens the limits, and the search goes on.
 
 import big
-import ./helpers { box }
-import ./tradeoff { Answer, Explorer, Range, Region, Solution, WideningRejection }
-
-const square = box([(0, 9), (0, 9)])
-
-fn solution(scores: [Int]) -> Solution<Text> { Solution { scores, plan: "{scores}" } }
-
-fn scores_of(solutions: [Solution<Text>]) -> List<List<Int>> {
-  solutions.map(solution => solution.scores)
-}
+import ./helpers { box, cube, digits, scores_of, solution, square }
+import ./tradeoff { Explorer, Range, WideningRejection }
 
 fn points_left(explorer: Explorer<Text>) -> big.Integer {
   var total = big.Integer.from_int(0)
@@ -118,7 +110,6 @@ test "a front stays complete if it beats all the room that's added" {
 }
 
 test "giving the present limits again changes nothing" {
-  cube = box([(0, 9), (0, 9), (0, 9)])
   var explorer = Explorer<Text>.new(cube.ranges)
   explorer.answer(cube, :found(solution([0, 3, 6])))
   explorer.answer(box([(1, 9), (3, 9), (0, 5)]), :gave_up(none, []))
@@ -139,8 +130,6 @@ fn rejection_of(ends: [(Int, Int)]) -> WideningRejection? {
 
   none
 }
-
-const digits = Range { low: 0, high: 9 }
 
 test rejection_of {
   [(3, 20)]                => :wrong_range_count(2, 1)
