@@ -2,19 +2,10 @@
 
 import big
 import ./helpers { box, cube, digits, points_of, points_of_all, scores_of, solution, square }
+import ./solver { finish, solutions_at }
 import ./tradeoff { Explorer, Region, Rejection }
 
 fn sizes_of(regions: [Region]) -> List<Int> { regions.map(region => points_of(region).size) }
-
-// Answers rightly until the requests run out. `feasible` has to be in order.
-fn finish(edit explorer: Explorer<Text>, feasible: [List<Int>]) {
-  while explorer.next_request() is some(request) {
-    explorer.answer(request, match feasible.first_where(scores => request.contains(scores)) {
-      some(scores) => :found(solution(scores))
-      none => :none_exists
-    })
-  }
-}
 
 test "giving up with nothing sets the whole request aside until a retry" {
   var explorer = Explorer<Text>.new(square.ranges)
@@ -36,7 +27,7 @@ test "a solution that isn't the least hides nothing better" {
   expect sizes_of(explorer.set_aside()).sum() == 75 and explorer.next_request() is none
 
   explorer.retry()
-  finish(edit explorer, [[1, 1], [5, 5]])
+  _ = finish(edit explorer, solutions_at([[1, 1], [5, 5]]))
   expect explorer.is_complete() and scores_of(explorer.front()) == [[1, 1]]
 }
 
@@ -118,7 +109,7 @@ test "the search goes on with the largest box that isn't set aside" {
 test "what a later find leaves of a box stays set aside" {
   var explorer = partway()
   explorer.answer(next_box, :found(solution([5, 2, 3])))
-  finish(edit explorer, [])
+  _ = finish(edit explorer, [])
   aside = points_of_all(explorer.set_aside())
   expect aside.size == 273 and aside.all(point => hard_box.contains(point))
   expect scores_of(explorer.confirmed_front()) == [[0, 3, 6], [5, 2, 3]]
@@ -129,7 +120,7 @@ test "a find that beats all that's set aside makes a retry needless" {
   var explorer = partway()
   explorer.answer(next_box, :found(solution([1, 2, 0])))
   expect explorer.set_aside().is_empty()
-  finish(edit explorer, [])
+  _ = finish(edit explorer, [])
   expect explorer.is_complete() and scores_of(explorer.front()) == [[0, 3, 6], [1, 2, 0]]
 }
 

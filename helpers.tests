@@ -50,6 +50,14 @@ pub fn points_of_all(regions: [Region]) -> List<List<Int>> {
   regions.flat_map(region => points_of(region)).sorted()
 }
 
+pub fn is_within(scores: [Int], region: Region) -> Bool {
+  for i, range in region.ranges {
+    if scores[i] < range.low or scores[i] > range.high { return false }
+  }
+
+  true
+}
+
 pub fn is_no_worse(scores: [Int], other: [Int]) -> Bool {
   for i, score in scores {
     if score > other[i] { return false }

@@ -13,6 +13,13 @@ test "a region contains no point with too few or too many scores" {
   expect not square.contains([1]) and not square.contains([1, 1, 1])
 }
 
+test "a region contains its points at the ends of the integers" {
+  (least, most) = (Int.min_value(), Int.max_value())
+  expect box([(least, most), (least, most)]).contains([least, most])
+  expect not box([(least + 1, most)]).contains([least])
+  expect not box([(least, most - 1)]).contains([most])
+}
+
 test "a region's volume is its number of points" (small: SmallBox) {
   expect small.region().volume().to_int() == points_of(small.region()).size
 }

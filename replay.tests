@@ -6,7 +6,8 @@
 import codec
 import random
 import sha256
-import ./helpers { box, points_of, scores_of, solution }
+import ./helpers { box, scores_of, solution }
+import ./solver { conflicting_points, finish, right_answer, solutions_at }
 import ./tradeoff { Answer, Explorer, Region, Solution }
 
 data Reply { request: Region, answer: Answer<Text> }
@@ -23,33 +24,9 @@ fn replay(limits: Region, replies: [Reply]) -> Explorer<Text> {
   explorer
 }
 
-// `feasible` has to be in order.
-fn right_answer(request: Region, feasible: [List<Int>]) -> Answer<Text> {
-  least = feasible.first_where(scores => request.contains(scores)) else return :none_exists
-  :found(solution(least))
-}
-
-// Answers the remaining requests.
-fn finish(edit explorer: Explorer<Text>, feasible: [List<Int>]) -> List<Reply> {
-  var replies = List<Reply>()
-  while explorer.next_request() is some(request) {
-    answer = right_answer(request, feasible)
-    explorer.answer(request, answer)
-    replies.push(Reply { request, answer })
-  }
-
-  replies
-}
-
-// Leaving out the points with a low total makes the objectives conflict, so the search is long.
-fn conflicting_points(limits: Region, seed: Int) -> List<List<Int>> {
-  var rng = random.new(seed), feasible = List<List<Int>>()
-  highest_total = limits.ranges.sum(range => range.high)
-  for point in points_of(limits) {
-    if 2 * point.sum() >= highest_total and rng.below(4) == 0 { feasible.push(point) }
-  }
-
-  feasible
+// Every hash below depends on these solutions, and so on the 4.
+fn recorded_problem(limits: Region, seed: Int) -> List<Solution<Text>> {
+  solutions_at(conflicting_points(limits, seed, one_in: 4))
 }
 
 // Returns the number of requests in ten searches, and a hash of their limits in order.
@@ -58,9 +35,9 @@ fn fingerprint(objectives: Size, highest: Int) -> (Int, Text) {
   var count = 0, hash = sha256.Sha256.new()
   for seed in 0..10 {
     var explorer = Explorer<Text>.new(limits.ranges)
-    for reply in finish(edit explorer, conflicting_points(limits, seed)) {
+    for request in finish(edit explorer, recorded_problem(limits, seed)) {
       count += 1
-      for range in reply.request.ranges { hash.add("{range.low} {range.high} ") }
+      for range in request.ranges { hash.add("{range.low} {range.high} ") }
     }
   }
 
@@ -94,13 +71,18 @@ test fingerprint {
 }
 
 // Gives up on two requests in three, with or without the greatest solution and a floor that's true.
-fn answer_in_a_hurry(request: Region, feasible: [List<Int>], edit rng: random.Rng) -> Answer<Text> {
-  if rng.below(3) == 0 { return right_answer(request, feasible) }
-  allowed = feasible.filter(scores => request.contains(scores))
+// The solutions have to be in order.
+fn answer_in_a_hurry(
+  request: Region,
+  solutions: [Solution<Text>],
+  edit rng: random.Rng,
+) -> Answer<Text> {
+  if rng.below(3) == 0 { return right_answer(request, solutions) }
+  allowed = solutions.filter(one => request.contains(one.scores))
   least = allowed.first() else return :gave_up(none, [])
-  floor = least[..rng.below(least.size + 1)]
+  floor = least.scores[..rng.below(least.scores.size + 1)]
   if rng.below(2) == 0 { return :gave_up(none, floor) }
-  :gave_up(Solution { scores: allowed[allowed.size - 1], plan: "greatest" }, floor)
+  :gave_up(allowed[allowed.size - 1], floor)
 }
 
 // The same as `fingerprint`, for searches that give up, and retry both early and when they must.
@@ -108,12 +90,12 @@ fn fingerprint_with_retries(objectives: Size, highest: Int) -> (Int, Text) {
   limits = box(List.filled(objectives, (0, highest)))
   var count = 0, hash = sha256.Sha256.new()
   for seed in 0..10 {
-    feasible = conflicting_points(limits, seed)
+    solutions = recorded_problem(limits, seed)
     var explorer = Explorer<Text>.new(limits.ranges), rng = random.new(seed)
     while not explorer.is_complete() {
       if explorer.next_request() is none or rng.below(40) == 0 { explorer.retry() }
       request = explorer.next_request() else panic("a box remains, and it isn't set aside")
-      explorer.answer(request, answer_in_a_hurry(request, feasible, edit rng))
+      explorer.answer(request, answer_in_a_hurry(request, solutions, edit rng))
       count += 1
       for range in request.ranges { hash.add("{range.low} {range.high} ") }
     }
@@ -136,7 +118,7 @@ fn fingerprint_with_widenings(objectives: Size, highest: Int) -> (Int, Text) {
   limits = box(List.filled(objectives, (0, highest)))
   var count = 0, hash = sha256.Sha256.new()
   for seed in 0..10 {
-    feasible = conflicting_points(limits, seed)
+    solutions = recorded_problem(limits, seed)
     middle = box(List.filled(objectives, (highest / 2, highest / 2)))
     var explorer = Explorer<Text>.new(middle.ranges), rng = random.new(seed)
     while not (explorer.is_complete() and explorer.limits() == limits.ranges) {
@@ -147,7 +129,7 @@ fn fingerprint_with_widenings(objectives: Size, highest: Int) -> (Int, Text) {
 
         explorer.widen(box(ends).ranges)
       } else if explorer.next_request() is some(request) {
-        explorer.answer(request, answer_in_a_hurry(request, feasible, edit rng))
+        explorer.answer(request, answer_in_a_hurry(request, solutions, edit rng))
         count += 1
         for range in request.ranges { hash.add("{range.low} {range.high} ") }
       } else {
@@ -169,12 +151,13 @@ test fingerprint_with_widenings {
 
 test "a search that's resumed after any answer goes on as it would have" {
   limits = box(List.filled(4, (0, 3)))
-  feasible = conflicting_points(limits, each(0..3))
+  solutions = recorded_problem(limits, each(0..3))
   var whole = Explorer<Text>.new(limits.ranges)
-  replies = finish(edit whole, feasible)
+  requests = finish(edit whole, solutions)
+  replies = requests.map(request => Reply { request, answer: right_answer(request, solutions) })
   for saved in 0..=replies.size {
     var resumed = replay(limits, replies[..saved])
-    expect finish(edit resumed, feasible) == replies[saved..]
+    expect finish(edit resumed, solutions) == requests[saved..]
     expect resumed.front() == whole.front()
   }
 }

@@ -4,6 +4,7 @@ import bytes { Bytes }
 import codec
 import json { Json }
 import ./helpers { box }
+import ./solver { right_answer, trips }
 import ./tradeoff { Answer, Explorer, Range, Region, Solution }
 
 data Reply is Json, Bytes { request: Region, answer: Answer<Text> }
@@ -97,13 +98,6 @@ fn view_of(explorer: Explorer<Text>) -> View {
   }
 }
 
-const trips: List<Solution<Text>> = [
-  Solution { scores: [30, 9], plan: "bus" },
-  Solution { scores: [80, 6], plan: "car" },
-  Solution { scores: [70, 4], plan: "train" },
-  Solution { scores: [200, 1], plan: "plane" },
-]
-
 fn give_up_with_dearest(request: Region) -> Answer<Text> {
   allowed = trips.filter(trip => request.contains(trip.scores))
   dearest = allowed.max_by(trip => trip.scores) else return :none_exists
@@ -143,18 +137,12 @@ fn check_resuming(limits: Region, history: [(Step, View)]) {
   }
 }
 
-fn solve(request: Region) -> Answer<Text> {
-  allowed = trips.filter(trip => request.contains(trip.scores))
-  best = allowed.min_by(trip => trip.scores) else return :none_exists
-  :found(best)
-}
-
 test "a search whose budget was raised resumes after any step" {
   (limits, raised) = (box([(0, 100), (0, 24)]), box([(0, 500), (0, 24)]))
   var explorer = Explorer<Text>.new(limits.ranges), history = List<(Step, View)>()
   while not (explorer.is_complete() and explorer.limits() == raised.ranges) {
     step: Step = match explorer.next_request() {
-      some(request) => :reply(Reply { request, answer: solve(request) })
+      some(request) => :reply(Reply { request, answer: right_answer(request, trips) })
       none => :widen(raised.ranges)
     }
 

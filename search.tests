@@ -2,8 +2,9 @@
 
 import random
 import ./helpers {
-  SmallBox, SmallPoint, box, box_around, is_no_worse, points_of, points_of_all, scores_of,
+  SmallBox, SmallPoint, box, box_around, is_no_worse, points_of, points_of_all, scores_of, solution,
 }
+import ./solver { conflicting_points, finish, right_answer, solutions_at }
 import ./tradeoff { Answer, Explorer, Region, Solution }
 
 // The front by its definition.
@@ -18,11 +19,11 @@ fn plain_front(feasible: [List<Int>]) -> List<List<Int>> {
 // An explorer, beside a model of it: the limits, the points that nothing is known about, those of
 // them that are set aside, and every solution that it was given.
 type Search {
-  explorer: Explorer<Int>,
+  explorer: Explorer<Text>,
   limits: Region,
   unknown: List<List<Int>>,
   aside: List<List<Int>> = [],
-  seen: List<Solution<Int>> = [],
+  seen: List<Solution<Text>> = [],
 }
 
 fn Search.new(limits: Region) -> Search {
@@ -32,7 +33,7 @@ fn Search.new(limits: Region) -> Search {
 }
 
 // Gives both of them an answer that's within the open request, and compares them.
-fn Search.answer(edit self, request: Region, answer: Answer<Int>) {
+fn Search.answer(edit self, request: Region, answer: Answer<Text>) {
   asked = points_of(request)
   expect not @explorer.is_complete() and asked.all(point => @unknown.has(point))
   expect not asked.any(point => @aside.has(point))
@@ -57,7 +58,7 @@ fn Search.answer(edit self, request: Region, answer: Answer<Int>) {
   @compare()
 }
 
-fn Search.see(edit self, solution: Solution<Int>) {
+fn Search.see(edit self, solution: Solution<Text>) {
   @unknown.retain(point => not is_no_worse(solution.scores, point))
   @seen.push(solution)
 }
@@ -104,23 +105,13 @@ fn Search.compare(self) {
     == front.filter(scores => not @unknown.any(point => is_no_worse(point, scores)))
 }
 
-// A solution's plan is its position in `feasible`.
-fn solution_at(scores: [Int], feasible: [List<Int>]) -> Solution<Int> {
-  Solution { scores, plan: feasible.find(scores) else panic("it's feasible") }
-}
-
-fn solve(request: Region, feasible: [List<Int>]) -> Answer<Int> {
-  least = points_of(request).first_where(point => feasible.has(point)) else return :none_exists
-  :found(solution_at(least, feasible))
-}
-
 // Runs a search with a solver that's right.
 fn check_search(limits: Region, feasible: [List<Int>]) {
   var search = Search.new(limits), requests = 0
   true_front = plain_front(feasible.filter(scores => search.unknown.has(scores)))
   while search.explorer.next_request() is some(request) {
     requests += 1
-    search.answer(request, solve(request, feasible))
+    search.answer(request, right_answer(request, solutions_at(feasible)))
     expect scores_of(search.explorer.confirmed_front()).all(scores => true_front.has(scores))
   }
 
@@ -146,21 +137,10 @@ test "a search finds the front of every problem in a cube of eight points" {
   }
 }
 
-// Leaving out the points with a low total makes the objectives conflict, so the fronts are large.
-fn conflicting_points(limits: Region, seed: Int) -> List<List<Int>> {
-  var rng = random.new(seed), feasible = List<List<Int>>()
-  highest_total = limits.ranges.sum(range => range.high)
-  for point in points_of(limits) {
-    if 2 * point.sum() >= highest_total and rng.below(3) == 0 { feasible.push(point) }
-  }
-
-  feasible
-}
-
 test "a search finds large fronts, with up to five objectives" {
   (objectives, highest) = each((1, 9), (2, 11), (3, 5), (4, 3), (5, 2))
   limits = box(List.filled(objectives, (0, highest)))
-  check_search(limits, conflicting_points(limits, each(0..4)))
+  check_search(limits, conflicting_points(limits, each(0..4), one_in: 3))
 }
 
 test "a search finds compromises at the ends of the integers" {
@@ -172,21 +152,15 @@ test "a search finds compromises at the ends of the integers" {
     [most, most, least],
     [most, most, most],
   ]
-  var explorer = Explorer<Int>.new(box(List.filled(3, (least, most))).ranges)
-  while explorer.next_request() is some(request) {
-    explorer.answer(request, match feasible.find_where(scores => request.contains(scores)) {
-      some(plan) => :found(Solution { scores: feasible[plan], plan })
-      none => :none_exists
-    })
-  }
-
-  expect explorer.front().map(solution => solution.plan) == [0, 1, 2, 3]
+  var explorer = Explorer<Text>.new(box(List.filled(3, (least, most))).ranges)
+  _ = finish(edit explorer, solutions_at(feasible))
+  expect explorer.front() == solutions_at(feasible[..4])
 }
 
 // These solvers keep to the request's limits, but needn't return its least solution.
 type WrongSolver = greatest | middle | any_point | any_answer
 
-fn WrongSolver.solve(self, request: Region, plan: Int, edit rng: random.Rng) -> Answer<Int> {
+fn WrongSolver.solve(self, request: Region, edit rng: random.Rng) -> Answer<Text> {
   asked = points_of(request)
   at = match self {
     :greatest => asked.size - 1
@@ -195,13 +169,13 @@ fn WrongSolver.solve(self, request: Region, plan: Int, edit rng: random.Rng) -> 
     :any_answer => if rng.below(4) == 0 { return :none_exists } else { rng.below(asked.size) }
   }
 
-  :found(Solution { scores: asked[at], plan })
+  :found(solution(asked[at]))
 }
 
 fn check_wrong_search(limits: Region, solver: WrongSolver, seed: Int) {
   var search = Search.new(limits), rng = random.new(seed)
   while search.explorer.next_request() is some(request) {
-    search.answer(request, solver.solve(request, search.seen.size, edit rng))
+    search.answer(request, solver.solve(request, edit rng))
   }
 
   expect search.unknown.is_empty()
@@ -225,8 +199,7 @@ test "every series of answers within small limits ends and keeps the rules" {
   var unfinished: List<Search> = [Search.new(limits)]
   while unfinished.pop() is some(search) {
     request = search.explorer.next_request() else continue
-    answers: List<Answer<Int>> =
-      points_of(request).map(scores => { :found(Solution { scores, plan: search.seen.size }) })
+    answers: List<Answer<Text>> = points_of(request).map(scores => { :found(solution(scores)) })
 
     for answer in answers + [:none_exists] {
       var next = search
@@ -237,13 +210,13 @@ test "every series of answers within small limits ends and keeps the rules" {
 }
 
 // Gives up with a solution that's real and a floor that's true, or with either or neither of them.
-fn give_up(request: Region, feasible: [List<Int>], edit rng: random.Rng) -> Answer<Int> {
+fn give_up(request: Region, feasible: [List<Int>], edit rng: random.Rng) -> Answer<Text> {
   asked = points_of(request)
   allowed = asked.filter(point => feasible.has(point))
   true_floors = asked.filter(point => allowed.all(scores => point <= scores))
   floor = true_floors[rng.below(true_floors.size)][..rng.below(request.ranges.size + 1)]
   if allowed.is_empty() or rng.below(2) == 0 { return :gave_up(none, floor) }
-  :gave_up(solution_at(allowed[rng.below(allowed.size)], feasible), floor)
+  :gave_up(solution(allowed[rng.below(allowed.size)]), floor)
 }
 
 // Runs a search with a solver that's truthful but often gives up, and a caller who retries at any
@@ -255,7 +228,12 @@ fn check_search_giving_up(limits: Region, feasible: [List<Int>], seed: Int) {
     if search.explorer.next_request() is none or rng.below(10) == 0 { search.retry() }
     request = search.explorer.next_request() else panic("a box remains, and it isn't set aside")
     gives_up = rng.below(3) > 0
-    answer = if gives_up { give_up(request, feasible, edit rng) } else { solve(request, feasible) }
+    answer = if gives_up {
+      give_up(request, feasible, edit rng)
+    } else {
+      right_answer(request, solutions_at(feasible))
+    }
+
     search.answer(request, answer)
 
     reported = scores_of(search.explorer.front())
@@ -278,22 +256,22 @@ test "giving up loses nothing from large fronts, with up to five objectives" {
   (objectives, highest) = each((0, 0), (1, 9), (2, 11), (3, 5), (4, 3), (5, 2))
   limits = box(List.filled(objectives, (0, highest)))
   seed = each(0..4)
-  check_search_giving_up(limits, conflicting_points(limits, seed), seed)
+  check_search_giving_up(limits, conflicting_points(limits, seed, one_in: 3), seed)
 }
 
 // Every answer that the request allows, true or not.
-fn all_answers(request: Region, plan: Int) -> List<Answer<Int>> {
-  asked = points_of(request)
-  var answers: List<Answer<Int>> = [:none_exists], floors = Set<List<Int>>()
-  for scores in asked {
-    answers.push(:found(Solution { scores, plan }))
-    for size in 0..=scores.size { floors.add(scores[..size]) }
+fn all_answers(request: Region) -> List<Answer<Text>> {
+  asked = solutions_at(points_of(request))
+  var answers: List<Answer<Text>> = [:none_exists], floors = Set<List<Int>>()
+  for one in asked {
+    answers.push(:found(one))
+    for size in 0..=one.scores.size { floors.add(one.scores[..size]) }
   }
 
   for floor in floors {
     answers.push(:gave_up(none, floor))
-    for scores in asked {
-      if scores[..floor.size] >= floor { answers.push(:gave_up(Solution { scores, plan }, floor)) }
+    for one in asked {
+      if one.scores[..floor.size] >= floor { answers.push(:gave_up(one, floor)) }
     }
   }
 
@@ -307,7 +285,7 @@ test "the requests run out between retries, and keep the rules, whatever the ans
   var search = Search.new(limits.region()), rng = random.new(seed)
   for _ in 0..4 {
     while search.explorer.next_request() is some(request) {
-      answers = all_answers(request, search.seen.size)
+      answers = all_answers(request)
       search.answer(request, answers[rng.below(answers.size)])
     }
 
@@ -328,7 +306,11 @@ fn check_widened_search(first: Region, later: [Region], feasible: [List<Int>], s
       gives_up = rng.below(3) == 0
       search.answer(
         request,
-        if gives_up { give_up(request, feasible, edit rng) } else { solve(request, feasible) },
+        if gives_up {
+          give_up(request, feasible, edit rng)
+        } else {
+          right_answer(request, solutions_at(feasible))
+        },
       )
     } else {
       search.retry()
@@ -370,7 +352,7 @@ test "widening loses nothing from large fronts, with up to five objectives" {
     later.push(box(ends))
   }
 
-  check_widened_search(first, later, conflicting_points(box(ends), seed), seed)
+  check_widened_search(first, later, conflicting_points(box(ends), seed, one_in: 3), seed)
 }
 
 test "the requests run out after each widening, and keep the rules, whatever the answers" (
@@ -382,7 +364,7 @@ test "the requests run out after each widening, and keep the rules, whatever the
   for other in others {
     search.widen(box_around(search.limits, other.region()))
     while search.explorer.next_request() is some(request) {
-      answers = all_answers(request, search.seen.size)
+      answers = all_answers(request)
       search.answer(request, answers[rng.below(answers.size)])
     }
 

@@ -2,6 +2,7 @@
 
 import big
 import ./helpers { box, cube, digits, scores_of, solution, square }
+import ./solver { finish, solutions_at, trips }
 import ./tradeoff { Explorer, Range, WideningRejection }
 
 fn points_left(explorer: Explorer<Text>) -> big.Integer {
@@ -10,32 +11,21 @@ fn points_left(explorer: Explorer<Text>) -> big.Integer {
   total
 }
 
-// Answers rightly until the requests run out.
-fn finish(edit explorer: Explorer<Text>, feasible: [List<Int>]) {
-  while explorer.next_request() is some(request) {
-    explorer.answer(request, match feasible.filter(scores => request.contains(scores)).min() {
-      some(scores) => :found(solution(scores))
-      none => :none_exists
-    })
-  }
-}
-
 test "raising the budget keeps the compromises that are known, and finds the rest" {
-  (bus, car, train, plane): (List<Int>, List<Int>, List<Int>, List<Int>) =
-    ([30, 9], [80, 6], [70, 4], [200, 1])
+  (bus, train, plane) = (trips[0], trips[2], trips[3])
   var explorer = Explorer<Text>.new(box([(0, 100), (0, 24)]).ranges)
-  finish(edit explorer, [bus, car, train, plane])
-  expect explorer.is_complete() and scores_of(explorer.front()) == [bus, train]
+  _ = finish(edit explorer, trips)
+  expect explorer.is_complete() and explorer.front() == [bus, train]
   expect explorer.limits() == box([(0, 100), (0, 24)]).ranges
 
   explorer.widen(box([(0, 500), (0, 24)]).ranges)
   expect explorer.limits() == box([(0, 500), (0, 24)]).ranges
-  expect scores_of(explorer.front()) == [bus, train] and not explorer.is_complete()
+  expect explorer.front() == [bus, train] and not explorer.is_complete()
   expect explorer.confirmed_front() == explorer.front()
   expect explorer.unexplored() == [box([(101, 500), (0, 3)])]
 
-  finish(edit explorer, [bus, car, train, plane])
-  expect explorer.is_complete() and scores_of(explorer.front()) == [bus, train, plane]
+  _ = finish(edit explorer, trips)
+  expect explorer.is_complete() and explorer.front() == [bus, train, plane]
 }
 
 // Widens a search that found nothing. Returns the number of points that are then unexplored, as
@@ -59,14 +49,14 @@ test after_finding_nothing {
 
 test "moving a lower end can take a solution's confirmation, and then its place" {
   var explorer = Explorer<Text>.new(square.ranges)
-  finish(edit explorer, [[5, 5]])
+  _ = finish(edit explorer, solutions_at([[5, 5]]))
   expect explorer.confirmed_front() == [solution([5, 5])]
 
   explorer.widen(box([(-2, 9), (0, 9)]).ranges)
   expect points_left(explorer).to_int() == 20
   expect explorer.front() == [solution([5, 5])] and explorer.confirmed_front().is_empty()
 
-  finish(edit explorer, [[5, 5], [-1, 4]])
+  _ = finish(edit explorer, solutions_at([[5, 5], [-1, 4]]))
   expect explorer.is_complete() and explorer.front() == [solution([-1, 4])]
 }
 
@@ -76,7 +66,7 @@ test "widening neither puts back what's set aside nor adds to it" {
   explorer.widen(box([(0, 11), (0, 9)]).ranges)
   expect points_left(explorer).to_int() == 120 and explorer.set_aside() == [square]
 
-  finish(edit explorer, [])
+  _ = finish(edit explorer, [])
   expect explorer.unexplored() == [square] and not explorer.is_complete()
   explorer.retry()
   expect explorer.next_request() == square
@@ -88,7 +78,7 @@ test "a search can be widened before any answer" {
   expect points_left(explorer).to_int() == 300
   expect explorer.next_request() == explorer.unexplored()[0]
 
-  finish(edit explorer, [[20, 3], [30, 0]])
+  _ = finish(edit explorer, solutions_at([[20, 3], [30, 0]]))
   expect explorer.is_complete() and explorer.front() == [solution([20, 3])]
 }
 
@@ -104,7 +94,7 @@ test "the open request is replaced by a new box that's at least as large" {
 
 test "a front stays complete if it beats all the room that's added" {
   var explorer = Explorer<Text>.new(square.ranges)
-  finish(edit explorer, [[0, 5], [5, 0]])
+  _ = finish(edit explorer, solutions_at([[0, 5], [5, 0]]))
   explorer.widen(box([(0, Int.max_value()), (0, Int.max_value())]).ranges)
   expect explorer.is_complete() and scores_of(explorer.confirmed_front()) == [[0, 5], [5, 0]]
 }
