@@ -29,21 +29,6 @@ fn recorded_problem(limits: Region, seed: Int) -> List<Solution<Text>> {
   solutions_at(conflicting_points(limits, seed, one_in: 4))
 }
 
-// Returns the number of requests in ten searches, and a hash of their limits in order.
-fn fingerprint(objectives: Size, highest: Int) -> (Int, Text) {
-  limits = box(List.filled(objectives, (0, highest)))
-  var count = 0, hash = sha256.Sha256.new()
-  for seed in 0..10 {
-    var explorer = Explorer<Text>.new(limits.ranges)
-    for request in finish(edit explorer, recorded_problem(limits, seed)) {
-      count += 1
-      for range in request.ranges { hash.add("{range.low} {range.high} ") }
-    }
-  }
-
-  (count, codec.hex(hash.digest()[..8]))
-}
-
 test "a saved search is accepted, though two of its boxes were equally large" {
   saved = [
     found([(0, 2), (0, 2), (0, 2)], [0, 1, 2]),
@@ -59,7 +44,32 @@ test "a saved search is accepted, though two of its boxes were equally large" {
   expect scores_of(explorer.front()) == [[0, 1, 2], [0, 2, 1], [1, 1, 1], [2, 0, 2], [2, 2, 0]]
 }
 
-// Some changes to the order only show in searches that are too long to write out.
+// Some changes to the order only show in searches that are too long to write out. So this runs ten
+// searches, and returns the number of their requests, and a hash of those requests in order.
+fn count_and_hash<E>(
+  objectives: Size,
+  highest: Int,
+  requests_of: fn(Region, [Solution<Text>], Int) -> List<Region> fails E,
+) -> (Int, Text) {
+  limits = box(List.filled(objectives, (0, highest)))
+  var count = 0, hash = sha256.Sha256.new()
+  for seed in 0..10 {
+    for request in requests_of(limits, recorded_problem(limits, seed), seed) {
+      count += 1
+      for range in request.ranges { hash.add("{range.low} {range.high} ") }
+    }
+  }
+
+  (count, codec.hex(hash.digest()[..8]))
+}
+
+fn fingerprint(objectives: Size, highest: Int) -> (Int, Text) {
+  count_and_hash(objectives, highest, (limits, solutions, _) => {
+    var explorer = Explorer<Text>.new(limits.ranges)
+    finish(edit explorer, solutions)
+  })
+}
+
 test fingerprint {
   2, 30 => (141, "6f483e0e4f2e7ad7")
   3, 9  => (446, "c093b83d2313c820")
@@ -85,23 +95,20 @@ fn answer_in_a_hurry(
   :gave_up(allowed[allowed.size - 1], floor)
 }
 
-// The same as `fingerprint`, for searches that give up, and retry both early and when they must.
+// These searches give up, and retry both early and when they must.
 fn fingerprint_with_retries(objectives: Size, highest: Int) -> (Int, Text) {
-  limits = box(List.filled(objectives, (0, highest)))
-  var count = 0, hash = sha256.Sha256.new()
-  for seed in 0..10 {
-    solutions = recorded_problem(limits, seed)
+  count_and_hash(objectives, highest, (limits, solutions, seed) => {
     var explorer = Explorer<Text>.new(limits.ranges), rng = random.new(seed)
+    var requests = List<Region>()
     while not explorer.is_complete() {
       if explorer.next_request() is none or rng.below(40) == 0 { explorer.retry() }
       request = explorer.next_request() else panic("a box remains, and it isn't set aside")
       explorer.answer(request, answer_in_a_hurry(request, solutions, edit rng))
-      count += 1
-      for range in request.ranges { hash.add("{range.low} {range.high} ") }
+      requests.push(request)
     }
-  }
 
-  (count, codec.hex(hash.digest()[..8]))
+    requests
+  })
 }
 
 test fingerprint_with_retries {
@@ -112,15 +119,13 @@ test fingerprint_with_retries {
   6, 2  => (2495, "fdcf30b1a6c1f5c2")
 }
 
-// The same again, for searches that start from one point, and move some ends out by one step both
+// These searches give up too. They start from one point, and move some ends out by one step both
 // early and once they're complete.
 fn fingerprint_with_widenings(objectives: Size, highest: Int) -> (Int, Text) {
-  limits = box(List.filled(objectives, (0, highest)))
-  var count = 0, hash = sha256.Sha256.new()
-  for seed in 0..10 {
-    solutions = recorded_problem(limits, seed)
+  count_and_hash(objectives, highest, (limits, solutions, seed) => {
     middle = box(List.filled(objectives, (highest / 2, highest / 2)))
     var explorer = Explorer<Text>.new(middle.ranges), rng = random.new(seed)
+    var requests = List<Region>()
     while not (explorer.is_complete() and explorer.limits() == limits.ranges) {
       if explorer.is_complete() or rng.below(20) == 0 {
         ends = explorer.limits().map(range => {
@@ -130,15 +135,14 @@ fn fingerprint_with_widenings(objectives: Size, highest: Int) -> (Int, Text) {
         explorer.widen(box(ends).ranges)
       } else if explorer.next_request() is some(request) {
         explorer.answer(request, answer_in_a_hurry(request, solutions, edit rng))
-        count += 1
-        for range in request.ranges { hash.add("{range.low} {range.high} ") }
+        requests.push(request)
       } else {
         explorer.retry()
       }
     }
-  }
 
-  (count, codec.hex(hash.digest()[..8]))
+    requests
+  })
 }
 
 test fingerprint_with_widenings {
