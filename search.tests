@@ -2,7 +2,8 @@
 
 import random
 import ./helpers {
-  SmallBox, SmallPoint, box, box_around, is_no_worse, points_of, points_of_all, scores_of, solution,
+  SmallBox, SmallPoint, box, box_around, is_no_worse, is_within, points_of, points_of_all,
+  scores_of, solution,
 }
 import ./solver { conflicting_points, finish, right_answer, solutions_at }
 import ./tradeoff { Answer, Explorer, Region, Solution }
@@ -105,19 +106,31 @@ fn Search.compare(self) {
     == front.filter(scores => not @unknown.any(point => is_no_worse(point, scores)))
 }
 
+// What has to hold after every step, so long as the solver has told the truth about `feasible`.
+fn Search.compare_with_true_front(self, feasible: [List<Int>]) {
+  true_front = @true_front(feasible)
+  reported = scores_of(@explorer.front())
+  expect true_front.all(scores => reported.has(scores) or @unknown.has(scores))
+  expect scores_of(@explorer.confirmed_front()).all(scores => true_front.has(scores))
+  if @explorer.is_complete() { expect reported == true_front }
+}
+
+fn Search.true_front(self, feasible: [List<Int>]) -> List<List<Int>> {
+  plain_front(feasible.filter(scores => is_within(scores, @limits)))
+}
+
 // Runs a search with a solver that's right.
 fn check_search(limits: Region, feasible: [List<Int>]) {
   var search = Search.new(limits), requests = 0
-  true_front = plain_front(feasible.filter(scores => search.unknown.has(scores)))
   while search.explorer.next_request() is some(request) {
     requests += 1
     search.answer(request, right_answer(request, solutions_at(feasible)))
-    expect scores_of(search.explorer.confirmed_front()).all(scores => true_front.has(scores))
+    search.compare_with_true_front(feasible)
   }
 
-  expect search.explorer.is_complete() and search.unknown.is_empty()
-  expect scores_of(search.explorer.front()) == true_front
-  if limits.ranges.size == 2 { expect requests <= true_front.size + 1 }
+  // These only hold because the solver never gives up and the limits never widen.
+  expect search.explorer.is_complete()
+  if limits.ranges.size == 2 { expect requests <= search.true_front(feasible).size + 1 }
 }
 
 test "a search finds the front within any limits" (limits: SmallBox, feasible: List<SmallPoint>) {
@@ -209,8 +222,15 @@ test "every series of answers within small limits ends and keeps the rules" {
   }
 }
 
-// Gives up with a solution that's real and a floor that's true, or with either or neither of them.
-fn give_up(request: Region, feasible: [List<Int>], edit rng: random.Rng) -> Answer<Text> {
+// Answers rightly, or else gives up with a solution that's real and a floor that's true, or with
+// either or neither of them.
+fn truthful_answer(
+  request: Region,
+  feasible: [List<Int>],
+  gives_up: Bool,
+  edit rng: random.Rng,
+) -> Answer<Text> {
+  if not gives_up { return right_answer(request, solutions_at(feasible)) }
   asked = points_of(request)
   allowed = asked.filter(point => feasible.has(point))
   true_floors = asked.filter(point => allowed.all(scores => point <= scores))
@@ -223,25 +243,13 @@ fn give_up(request: Region, feasible: [List<Int>], edit rng: random.Rng) -> Answ
 // time.
 fn check_search_giving_up(limits: Region, feasible: [List<Int>], seed: Int) {
   var search = Search.new(limits), rng = random.new(seed)
-  true_front = plain_front(feasible.filter(scores => search.unknown.has(scores)))
   while not search.explorer.is_complete() {
     if search.explorer.next_request() is none or rng.below(10) == 0 { search.retry() }
     request = search.explorer.next_request() else panic("a box remains, and it isn't set aside")
     gives_up = rng.below(3) > 0
-    answer = if gives_up {
-      give_up(request, feasible, edit rng)
-    } else {
-      right_answer(request, solutions_at(feasible))
-    }
-
-    search.answer(request, answer)
-
-    reported = scores_of(search.explorer.front())
-    expect true_front.all(scores => reported.has(scores) or search.unknown.has(scores))
-    expect scores_of(search.explorer.confirmed_front()).all(scores => true_front.has(scores))
+    search.answer(request, truthful_answer(request, feasible, gives_up, edit rng))
+    search.compare_with_true_front(feasible)
   }
-
-  expect scores_of(search.explorer.front()) == true_front
 }
 
 test "giving up loses no compromise within any limits" (
@@ -304,23 +312,12 @@ fn check_widened_search(first: Region, later: [Region], feasible: [List<Int>], s
       given += 1
     } else if search.explorer.next_request() is some(request) and rng.below(10) > 0 {
       gives_up = rng.below(3) == 0
-      search.answer(
-        request,
-        if gives_up {
-          give_up(request, feasible, edit rng)
-        } else {
-          right_answer(request, solutions_at(feasible))
-        },
-      )
+      search.answer(request, truthful_answer(request, feasible, gives_up, edit rng))
     } else {
       search.retry()
     }
 
-    true_front = plain_front(feasible.filter(scores => search.limits.contains(scores)))
-    reported = scores_of(search.explorer.front())
-    expect true_front.all(scores => reported.has(scores) or search.unknown.has(scores))
-    expect scores_of(search.explorer.confirmed_front()).all(scores => true_front.has(scores))
-    if search.explorer.is_complete() { expect reported == true_front }
+    search.compare_with_true_front(feasible)
   }
 }
 
