@@ -3,7 +3,7 @@
 import big
 import ./helpers { box, cube, digits, points_of, points_of_all, scores_of, solution, square }
 import ./solver { finish, solutions_at }
-import ./tradeoff { Explorer, Region, Rejection }
+import ./tradeoff { Explorer, Region, Rejection, Solution }
 
 fn sizes_of(regions: [Region]) -> List<Int> { regions.map(region => points_of(region).size) }
 
@@ -29,6 +29,23 @@ test "a solution that isn't the least hides nothing better" {
   explorer.retry()
   _ = finish(edit explorer, solutions_at([[1, 1], [5, 5]]))
   expect explorer.is_complete() and scores_of(explorer.front()) == [[1, 1]]
+}
+
+test "a second solution with the same scores is outside every later request" {
+  first = Solution<Text> { scores: [5, 5], plan: "first" }
+  second = Solution<Text> { scores: [5, 5], plan: "second" }
+  var explorer = Explorer<Text>.new(square.ranges), reasons = List<Text>()
+  explorer.answer(square, :gave_up(first, []))
+  explorer.retry()
+  for request in [box([(0, 4), (0, 9)]), box([(5, 9), (0, 4)])] {
+    expect explorer.next_request() == request
+    explorer.answer(request, :found(second)) catch reason { reasons.push("{reason}") }
+    explorer.answer(request, :none_exists)
+  }
+
+  expect reasons
+    == ["objective 0 is 5, which is outside 0..=4", "objective 1 is 5, which is outside 0..=4"]
+  expect explorer.is_complete() and explorer.front() == [first]
 }
 
 // Gives up on a new search. Returns the number of points that are set aside, the confirmed scores,

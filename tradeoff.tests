@@ -1,6 +1,7 @@
 import sim
 import tasks
 import ./helpers { box }
+import ./solver { finish }
 
 fn found(plan: Str, scores: [Int]) -> Answer<Text> { :found(Solution { scores, plan }) }
 
@@ -47,6 +48,32 @@ test "the boxes that remain are listed largest first" {
   reply(edit explorer, [(0, 9), (0, 9), (0, 9)], found("first", [2, 3, 4]))
   expect explorer.unexplored()
     == [box([(3, 9), (0, 2), (0, 9)]), box([(3, 9), (3, 9), (0, 3)]), box([(2, 2), (4, 9), (0, 3)])]
+}
+
+// Finds [2, 3, 4] with this upper limit on objective 1. Returns the number of points in each box
+// that remains, and the next request.
+fn after_one_find(high: Int) -> (List<Int>, Region?) {
+  var explorer = explorer_of([(0, 9), (0, high), (0, 9)])
+  reply(edit explorer, [(0, 9), (0, high), (0, 9)], found("first", [2, 3, 4]))
+  (explorer.unexplored().filter_map(left => left.volume().to_int()), explorer.next_request())
+}
+
+test "the width of a limit changes the order of the requests" {
+  expect after_one_find(9) == ([210, 196, 24], box([(3, 9), (0, 2), (0, 9)]))
+  expect after_one_find(99) == ([2716, 384, 210], box([(3, 9), (3, 99), (0, 3)]))
+}
+
+test "an objective is maximized by negating it" {
+  by_cost_and_comfort: List<Solution<Text>> = [
+    Solution { scores: [30, -2], plan: "bus" },
+    Solution { scores: [80, -7], plan: "car" },
+    Solution { scores: [70, -7], plan: "train" },
+    Solution { scores: [200, -9], plan: "plane" },
+  ]
+  var explorer = explorer_of([(0, 500), (-10, 0)])
+  expect finish(edit explorer, by_cost_and_comfort).map(request => "{request}")
+    == ["0..=500 x -10..=0", "31..=500 x -10..=-3", "71..=500 x -10..=-8", "201..=500 x -10..=-10"]
+  expect explorer.is_complete() and explorer.plans() == ["bus", "train", "plane"]
 }
 
 test "limits that are given backwards panic" {

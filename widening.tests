@@ -72,6 +72,50 @@ test "widening neither puts back what's set aside nor adds to it" {
   expect explorer.next_request() == square
 }
 
+test "a find in the added room clears what's set aside, with no retry" {
+  (line, aside, added) = (box([(0, 9)]), box([(2, 6)]), box([(-3, -1)]))
+  var explorer = Explorer<Text>.new(line.ranges)
+  explorer.answer(line, :gave_up(solution([7]), [2]))
+  expect explorer.set_aside() == [aside] and explorer.next_request() is none
+
+  explorer.widen(box([(-3, 12)]).ranges)
+  expect explorer.next_request() == added and explorer.unexplored() == [aside, added]
+
+  explorer.answer(added, :found(solution([-2])))
+  expect explorer.is_complete() and explorer.front() == [solution([-2])]
+  expect explorer.set_aside().is_empty()
+}
+
+test "a box that's cut while it's set aside goes behind its equal" {
+  (below, left) = (box([(0, 9), (-5, -1)]), box([(-1, -1), (-5, 9)]))
+  var explorer = Explorer<Text>.new(square.ranges)
+  explorer.answer(square, :gave_up(none, []))
+  explorer.widen(box([(0, 9), (-5, 9)]).ranges)
+  explorer.answer(below, :gave_up(none, []))
+  explorer.widen(box([(-1, 9), (-5, 9)]).ranges)
+  explorer.answer(left, :found(solution([-1, 5])))
+  expect explorer.unexplored() == [below, box([(0, 9), (0, 4)])]
+  expect explorer.set_aside() == explorer.unexplored()
+
+  explorer.retry()
+  expect explorer.next_request() == below
+}
+
+test "a search with no objectives can give up, widen and retry" {
+  var explorer = Explorer<Text>.new([]), reason = ""
+  explorer.answer(box([]), :gave_up(none, []))
+  expect explorer.next_request() is none and not explorer.is_complete()
+
+  explorer.widen([digits]) catch rejection { reason = "{rejection}" }
+  expect reason == "1 range was given, and 0 were expected"
+  explorer.widen([])
+  expect explorer.next_request() is none
+
+  explorer.retry()
+  explorer.answer(box([]), :gave_up(solution([]), []))
+  expect explorer.is_complete() and explorer.front() == [solution([])]
+}
+
 test "a search can be widened before any answer" {
   var explorer = Explorer<Text>.new(square.ranges)
   explorer.widen(box([(0, 29), (0, 9)]).ranges)

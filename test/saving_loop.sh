@@ -46,9 +46,43 @@ check_loop() {
   done
 }
 
+# Sets the highest cost in the program's `first_limits` or `limits`.
+set_budget() {
+  sed -i "s/^\(  $1 = \[Range { low: 0, high: \)[0-9]*/\1$2/" src/main.stet
+}
+
+# Checks that steps.json has these kinds of step, in this order.
+check_steps() {
+  steps=$(grep -Eo 'gave_up|retried|widened|bus|car|train|plane|none_exists' steps.json | xargs)
+  [ "$steps" = "$1" ] || fail "steps.json has: $steps"
+}
+
+# A raised budget goes on from the saved steps, with their time limit. A lowered one is refused.
+check_changing_budget() {
+  cp src/main.stet as_shown
+  rm steps.json
+  set_budget limits 100
+  stet run > printed
+  head -n 2 "$work/front" | diff - printed
+  check_steps "gave_up retried bus train none_exists"
+  sed 's/]$//' steps.json > first_steps
+
+  set_budget limits 500
+  stet run > printed
+  diff "$work/front" printed
+  check_steps "gave_up retried bus train none_exists widened plane none_exists"
+  head -c "$(wc -c < first_steps)" steps.json | cmp first_steps -
+
+  set_budget limits 80
+  check_refused stet run
+  grep -F "objective 0's range doesn't include 0..=500" logged
+  cp as_shown src/main.stet
+}
+
 enter_new_project json
 readme_block "$section" stet > src/main.stet
 check_loop steps.json
+check_changing_budget
 
 # Each line that the diff removes is replaced by those that it adds next.
 enter_new_project bytes
