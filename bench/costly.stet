@@ -1,60 +1,8 @@
-// Counts the requests of searches that cost far more than those in main.stet. The times are the
-// explorer's own.
+// Prints what searches cost on problems that take far more requests than those in main.stet.
 
-import tradeoff { Explorer, Range }
-import ./problems { compromises, limits, solve }
-
-// An explorer, all of its problem's solutions in order, and what it has cost so far.
-type Search {
-  explorer: Explorer<Int>,
-  solutions: List<List<Int>>,
-  requests: Int = 0,
-  spent: Duration = 0s,
-}
-
-fn Search.new(ranges: [Range], solutions: [List<Int>]) -> Search {
-  Search { explorer: Explorer.new(ranges), solutions: solutions.sorted() }
-}
-
-fn Search.answer_next(edit self) {
-  request = @explorer.next_request() else panic("a box is waiting")
-  answer = solve(@solutions, request)
-  start = Clock.monotonic()
-  @explorer.answer(request, answer)
-  @spent += Clock.monotonic() - start
-  @requests += 1
-}
-
-fn Search.finish(edit self) {
-  while not @explorer.is_complete() { @answer_next() }
-}
-
-// Counts the requests and the time from zero again.
-fn Search.reset_cost(edit self) {
-  @requests = 0
-  @spent = 0s
-}
-
-fn Search.widen(edit self, ranges: [Range]) {
-  start = Clock.monotonic()
-  @explorer.widen(ranges)
-  @spent += Clock.monotonic() - start
-}
-
-// Finishes the search, which has to end with this front, and prints its cost.
-fn Search.report(edit self, name: Str, front: [List<Int>]) {
-  @finish()
-  @report_so_far(name, front)
-}
-
-fn Search.report_so_far(self, name: Str, front: [List<Int>]) {
-  if @explorer.front().map(found => found.scores) != front { panic("the front is wrong") }
-  Console.print("{name}, {front.size} compromises: {@requests} requests, {@spent.ms()} ms")
-}
-
-fn with_first_high(ranges: [Range], high: Int) -> List<Range> {
-  [Range { low: ranges[0].low, high }] + ranges[1..]
-}
+import tradeoff { Range }
+import ./problems { compromises, limits, with_first_high }
+import ./search { Search }
 
 // Returns `n` evenly spaced points on each of two lines.
 fn lines(n: Size, first: fn(Int) -> List<Int>, second: fn(Int) -> List<Int>) -> List<List<Int>> {
@@ -98,7 +46,7 @@ fn measure_raising_by_one(n: Size) {
   search.report("raised by 1, leaving {search.explorer.unexplored().size} boxes", front)
 
   search = Search.new(wider, front)
-  search.report("started again", front)
+  search.report("started again with one upper end raised by 1", front)
 }
 
 fn measure_many_raises(steps: Int) {
@@ -135,13 +83,13 @@ fn measure_moving_every_end(objectives: Size, count: Size) {
   search.report("{objectives} upper ends raised by 1", front)
 
   search = Search.new(wider, front)
-  search.report("started again", front)
+  search.report("started again with {objectives} upper ends raised by 1", front)
 }
 
 fn measure_stopping_early() {
   front = compromises(3, 10_000)
   var search = Search.new(limits(3), front)
-  for _ in 0..35_010 { search.answer_next() }
+  for _ in 0..35_010 { search.solve_next() }
   search.report_so_far("stopped with {search.explorer.confirmed_front().size} confirmed", front)
 }
 

@@ -6,8 +6,8 @@
 8 objectives, 60 compromises: 173498 requests
 giving up, 5 objectives, 300 compromises: 38701 requests
 giving up, 8 objectives, 60 compromises: 78887 requests
-widening from 100000, 5 objectives, 300 compromises: 29929 more requests
-widening from 900000, 2 objectives, 10000 compromises: 994 more requests
-widening from 900000, 4 objectives, 1000 compromises: 2073 more requests
-widening from 900000, 5 objectives, 300 compromises: 4272 more requests
-widening from 900000, 8 objectives, 60 compromises: 34296 more requests
+after widening from 100000, 5 objectives, 300 compromises: 29929 requests
+after widening from 900000, 2 objectives, 10000 compromises: 994 requests
+after widening from 900000, 4 objectives, 1000 compromises: 2073 requests
+after widening from 900000, 5 objectives, 300 compromises: 4272 requests
+after widening from 900000, 8 objectives, 60 compromises: 34296 requests

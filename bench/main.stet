@@ -1,79 +1,49 @@
-// Counts the requests and the explorer's own time, on problems where every solution is a
-// compromise.
+// Prints what searches cost on random problems where every solution is a compromise.
 
-import tradeoff { Explorer, Range }
-import ./problems { compromises, limits, solve }
+import ./problems { compromises, limits, with_first_high }
+import ./search { Search }
 
-fn measure(objectives: Size, count: Size) {
-  points = compromises(objectives, count)
-  var explorer = Explorer<Int>.new(limits(objectives)), requests = 0, spent = 0s
-  while explorer.next_request() is some(request) {
-    answer = solve(points, request)
-    start = Clock.monotonic()
-    explorer.answer(request, answer)
-    spent += Clock.monotonic() - start
-    requests += 1
-  }
-
-  if explorer.front().map(solution => solution.scores) != points { panic("the front is wrong") }
-  Console.print(
-    "{objectives} objectives, {count} compromises: {requests} requests, {spent.ms()} ms"
-  )
+fn measure_plain_search(objectives: Size, count: Size) {
+  front = compromises(objectives, count)
+  var search = Search.new(limits(objectives), front)
+  search.report("{objectives} objectives", front)
 }
 
-// Gives up on every third request, and retries when they run out. The time includes the solver's.
+// Gives up on every third request, and retries when they run out.
 fn measure_giving_up(objectives: Size, count: Size) {
-  start = Clock.monotonic()
-  points = compromises(objectives, count)
-  var explorer = Explorer<Int>.new(limits(objectives)), requests = 0
-  while not explorer.is_complete() {
-    while explorer.next_request() is some(request) {
-      requests += 1
-      explorer.answer(
-        request,
-        if requests % 3 == 0 { :gave_up(none, []) } else { solve(points, request) },
-      )
+  front = compromises(objectives, count)
+  var search = Search.new(limits(objectives), front)
+  while not search.explorer.is_complete() {
+    if search.explorer.next_request() is none {
+      search.retry()
+    } else if search.requests % 3 == 2 {
+      search.give_up_on_next()
+    } else {
+      search.solve_next()
     }
-
-    explorer.retry()
   }
 
-  if explorer.front().map(solution => solution.scores) != points { panic("the front is wrong") }
-  spent = Clock.monotonic() - start
-  Console.print(
-    "giving up, {objectives} objectives, {count} compromises: {requests} requests, {spent.ms()} ms"
-  )
+  search.report("giving up, {objectives} objectives", front)
 }
 
-// Finishes a search for each of these upper ends of the first range in turn, by widening it. Counts
-// the requests after the first widening. The time is the whole run's, and includes the solver's.
+// Finishes a search with the first of these upper ends for its first range, and counts what it then
+// costs to widen to each of the others and finish again.
 fn measure_widening(objectives: Size, count: Size, budgets: [Int]) {
-  start = Clock.monotonic()
-  points = compromises(objectives, count)
-  var ranges = limits(objectives), requests = 0
-  ranges[0] = Range { low: 0, high: budgets[0] }
-  var explorer = Explorer<Int>.new(ranges)
-  for widenings, budget in budgets {
-    ranges[0] = Range { low: 0, high: budget }
-    explorer.widen(ranges)
-    while explorer.next_request() is some(request) {
-      explorer.answer(request, solve(points, request))
-      if widenings > 0 { requests += 1 }
-    }
+  front = compromises(objectives, count)
+  var search = Search.new(with_first_high(limits(objectives), budgets[0]), front)
+  search.finish()
+  search.reset_cost()
+  for budget in budgets[1..] {
+    search.widen(with_first_high(limits(objectives), budget))
+    search.finish()
   }
 
-  if not explorer.is_complete() { panic("a box remains") }
-  if explorer.front().map(solution => solution.scores) != points { panic("the front is wrong") }
-  spent = Clock.monotonic() - start
-  Console.print(
-    "widening from {budgets[0]}, {objectives} objectives, {count} compromises: "
-      + "{requests} more requests, {spent.ms()} ms"
-  )
+  search.report("after widening from {budgets[0]}, {objectives} objectives", front)
 }
 
 fn main() {
   for (objectives, count) in [(2, 10_000), (3, 10_000), (4, 1000), (5, 300), (6, 100), (8, 60)] {
-    measure(objectives, count)
+    measure_plain_search(objectives, count)
   }
 
   for (objectives, count) in [(5, 300), (8, 60)] { measure_giving_up(objectives, count) }

@@ -21,6 +21,11 @@ pub fn limits(objectives: Size) -> List<Range> {
     + [Range { low: -objectives * highest_score, high: 0 }]
 }
 
+pub fn with_first_high(ranges: [Range], high: Int) -> List<Range> {
+  [Range { low: ranges[0].low, high }] + ranges[1..]
+}
+
+// The points have to be in order. Unlike the tests' solver, this is quick with thousands of them.
 pub fn solve(points: [List<Int>], request: Region) -> Answer<Int> {
   first = request.ranges[0]
   for at in points.partition_point(scores => scores[0] < first.low)..points.size {

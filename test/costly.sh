@@ -8,4 +8,4 @@ trap 'rm -rf "$work"' EXIT
 
 stet build bench/costly.stet -o "$work/costly"
 "$work/costly" > "$work/output"
-sed 's/, [0-9]* ms$//' "$work/output" | diff bench/costly.expected -
+sed 's/;.*//' "$work/output" | diff bench/costly.expected -

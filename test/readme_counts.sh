@@ -38,7 +38,7 @@ tr -d , < README.md | awk -F ' *[|] *' '
     for (rest = $0; match(rest, /[0-9]+ (more )?request/); rest = substr(rest, RSTART + RLENGTH)) {
       count = substr(rest, RSTART, RLENGTH)
       sub(/ .*/, "", count)
-      check(" " count " (more )?request", count)
+      check(" " count " request", count)
     }
   }
 
