@@ -1,35 +1,19 @@
 #!/bin/sh
-# Runs the benchmark's searches at full size, in an optimized build. The benchmark checks each
-# front, and this checks the numbers of requests, such as those that README.md gives.
+# Checks the numbers of requests in bench/main.stet, and the time of some of its searches.
 set -eu
+. test/lib/benchmarks.sh
 
-work=$(mktemp -d)
-trap 'rm -rf "$work"' EXIT
+# Checks that the search with this name took under this many seconds, including the solver's time.
+check_time() {
+  ms=$(sed -n "s/^$1,.* \([0-9]*\) ms in all$/\1/p" "$work/output")
+  [ "$ms" -lt $(($2 * 1000)) ] || fail "\"$1\" took $ms ms, and has to take under $2 s"
+}
 
-stet build bench/main.stet -o "$work/bench"
-"$work/bench" > "$work/output"
-sed 's/;.*//' "$work/output" > "$work/counts"
+check_counts main
 
-diff bench/main.expected "$work/counts"
-
-# This search takes about a second, so this limit leaves room for a much slower machine.
-ms=$(sed -n 's/^8 objectives.*, \([0-9]*\) ms in all$/\1/p' "$work/output")
-if [ "$ms" -gt 20000 ]; then
-  echo "8 objectives took $ms ms"
-  exit 1
-fi
-
-# These have to take under 10 seconds, and each takes about a fifth of one.
-for ms in $(sed -n 's/^giving up.*, \([0-9]*\) ms in all$/\1/p' "$work/output"); do
-  if [ "$ms" -ge 10000 ]; then
-    echo "a search that gives up took $ms ms"
-    exit 1
-  fi
-done
-
-# So does the search that's widened nine times, which takes about as long.
-ms=$(sed -n 's/^after widening from 100000,.*, \([0-9]*\) ms in all$/\1/p' "$work/output")
-if [ "$ms" -ge 10000 ]; then
-  echo "the search that's widened nine times took $ms ms"
-  exit 1
-fi
+# The first takes a second or two, and the others about a fifth of one. So these limits leave room
+# for a much slower machine.
+check_time "8 objectives" 20
+check_time "giving up, 5 objectives" 10
+check_time "giving up, 8 objectives" 10
+check_time "after widening from 100000" 10

@@ -1,11 +1,6 @@
 #!/bin/sh
-# Runs the searches that cost far more than the benchmark's, at full size, in an optimized build.
-# The program checks each front, and this checks the numbers of requests.
+# Checks the numbers of requests in bench/costly.stet.
 set -eu
+. test/lib/benchmarks.sh
 
-work=$(mktemp -d)
-trap 'rm -rf "$work"' EXIT
-
-stet build bench/costly.stet -o "$work/costly"
-"$work/costly" > "$work/output"
-sed 's/;.*//' "$work/output" | diff bench/costly.expected -
+check_counts costly

@@ -1,9 +1,6 @@
 #!/bin/sh
-# Runs bench/growth.stet, which needs an optimized build.
+# Runs bench/growth.stet, which fails if an answer's time grows faster than the number of boxes.
 set -eu
+. test/lib/benchmarks.sh
 
-work=$(mktemp -d)
-trap 'rm -rf "$work"' EXIT
-
-stet build bench/growth.stet -o "$work/growth"
-"$work/growth"
+run_benchmark growth

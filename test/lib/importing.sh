@@ -1,14 +1,8 @@
 # Helpers for the scripts that use the package as a user does, from a project of their own. This
 # project's own release can pass while theirs is refused.
+. test/lib/setup.sh
 
 package=$PWD
-work=$(mktemp -d)
-trap 'rm -rf "$work"' EXIT
-
-fail() {
-  echo "$1" >&2
-  exit 1
-}
 
 # Prints the blocks in this language that are under this heading of README.md.
 readme_block() {
