@@ -16,7 +16,7 @@ pub module
 must only panic explicitly
 
 import ./front as fronts { Front }
-import ./points { are_ordered, comes_after, is_covered, matches_or_beats }
+import ./points { comes_after, is_covered, matches_or_beats }
 import ./region
 import ./unexplored { Unexplored }
 
@@ -214,46 +214,29 @@ pub fn Explorer.answer(edit self, request: Region, take answer: Answer<Plan>) fa
     }
   }
 
-  // Without this, an answer that arrived twice would rule out a box that nobody had searched.
-  if @next_request() != request { fail :not_the_open_request }
+  // This is the only call that can fail, and it comes before any change.
+  @check_answer(request, answer)
 
-  handed_in: Solution<Plan>? = match take answer {
-    :none_exists => {
-      @space.remove_largest()
-      none
-    }
+  match take answer {
+    :none_exists => @space.remove_largest()
     :found(solution) => {
-      check_limits(request, solution.scores)
       @space.remove_up_to(solution.scores)
-
-      // What that took from the request is the solution and the points that it shows to be empty.
-      prove every point: List<Int> {
-        if request.holds(point) {
-          comes_after(point, solution.scores)
-            == (not comes_after(solution.scores, point) and point != solution.scores)
-        }
-      } by {
-        are_ordered(point, solution.scores)
-      }
-
-      solution
+      @add_find(solution)
     }
     :gave_up(best, floor) => {
-      if best is some(solution) { check_limits(request, solution.scores) }
-      check_floor(request, floor)
-
-      // Scores that start with the whole floor are at least as long, so they don't come before it.
-      if best is some(solution) and solution.scores < floor { fail :solution_before_floor }
-
       @space.set_largest_aside(floor)
-      best
+      if take best is some(solution) { @add_find(solution) }
     }
   }
+}
 
-  if take handed_in is some(solution) {
-    @space.remove_beaten_by(solution.scores)
-    @found.add(solution)
-  }
+// Puts a solution on the front, and takes all that it matches or beats out of the boxes.
+fn Explorer.add_find(edit self, take solution: Solution<Plan>) {
+  proved require solution.scores.size == @space.objective_count
+  proved require not @covers(solution.scores)
+
+  @space.remove_beaten_by(solution.scores)
+  @found.add(solution)
 }
 
 // Puts back all the boxes that are set aside, say to give the solver longer. The request is then
@@ -401,8 +384,27 @@ pub fn Explorer.is_complete(self) -> Bool {
   @space.is_empty()
 }
 
-fn check_limits(request: Region, scores: [Int]) fails Rejection {
+// Fails with the first thing that's wrong with an answer.
+fn Explorer.check_answer(self, request: Region, answer: Answer<Plan>) fails Rejection {
+  // Without this, an answer that arrived twice would rule out a box that nobody had searched.
+  if @next_request() != request { fail :not_the_open_request }
+
+  match answer {
+    :none_exists => {}
+    :found(solution) => check_scores(request, solution.scores)
+    :gave_up(none, floor) => check_floor(request, floor)
+    :gave_up(some(best), floor) => {
+      check_scores(request, best.scores)
+      check_floor(request, floor)
+      check_not_before_floor(best.scores, floor)
+    }
+  }
+}
+
+fn check_scores(request: Region, scores: [Int]) fails Rejection {
   claim succeeds == request.holds(scores)
+
+  // `answer` claims to give this reason only for the wrong request, so no later check may give it.
   claim never (fails :not_the_open_request)
 
   if scores.size != request.ranges.size {
@@ -423,6 +425,11 @@ fn check_floor(request: Region, floor: [Int]) fails Rejection {
     range = request.ranges[objective]
     if not range.contains(score) { fail :floor_outside_limits(objective, score, range) }
   }
+}
+
+fn check_not_before_floor(scores: [Int], floor: [Int]) fails Rejection {
+  // Scores that start with the whole floor are at least as long, so they don't come before it.
+  if scores < floor { fail :solution_before_floor }
 }
 
 fn check_widening(present: [Range], limits: [Range]) fails WideningRejection {

@@ -2,7 +2,7 @@
 // waiting to be asked about, or set aside until a retry.
 
 import big
-import ./points { comes_after, is_covered, matches_or_beats }
+import ./points { are_ordered, comes_after, is_covered, matches_or_beats }
 import ./region { Region, joined, times_held }
 
 // Each insertion moves all the larger entries, so for more than this many it's faster to sort.
@@ -106,6 +106,15 @@ pub fn Unexplored.remove_up_to(edit self, least: [Int]) {
   claim (old self).largest() is some(largest) and every point: List<Int> {
     @holds(point)
       == if largest.holds(point) { comes_after(point, least) } else { (old self).holds(point) }
+  }
+
+  // This says the same by what's removed, which is how `Explorer.answer` has to put it.
+  claim every point: List<Int> {
+    if (old self).largest() is some(largest) and largest.holds(point) {
+      @holds(point) == (not comes_after(least, point) and point != least)
+    }
+  } by {
+    are_ordered(point, least)
   }
 
   asked = @waiting.pop() else panic("there's a largest box")
