@@ -1,6 +1,6 @@
 // The solutions that nothing found so far has beaten.
 
-import ./points { matches_or_beats }
+import ./points { is_covered, matches_or_beats }
 
 // One of the solver's solutions. `plan` is whatever the caller wants back with the scores.
 pub data Solution<Plan: Owned> { scores: List<Int>, plan: Plan }
@@ -19,6 +19,12 @@ pub type Front<Plan: Owned> { pub readonly solutions: List<Solution<Plan>> }
   }
 
 pub fn Front.new() -> Front<Plan> { Front { solutions: [] } }
+
+pub fn Front.scores(self) -> List<List<Int>> {
+  claim every point: List<Int> { is_covered(point, result) == @covers(point) }
+
+  @solutions.map(solution => solution.scores)
+}
 
 // Adds a solution that none of the others matches or beats, and drops those that it beats.
 pub fn Front.add(edit self, take solution: Solution<Plan>) {

@@ -16,7 +16,7 @@ pub module
 must only panic explicitly
 
 import ./front as fronts { Front }
-import ./points { comes_after, is_covered, matches_or_beats }
+import ./points { comes_after, matches_or_beats }
 import ./region
 import ./unexplored { Unexplored }
 
@@ -291,20 +291,7 @@ pub fn Explorer.widen(edit self, limits: [Range]) fails WideningRejection {
 
   check_widening(@whole.ranges, limits)
   whole = Region { ranges: limits }
-  found = @found.solutions.map(solution => solution.scores)
-  prove every point: List<Int> { is_covered(point, found) == @found.covers(point) }
-  rooms = whole.parts_outside(@whole)
-  for at, room in rooms {
-    invariant at > 0 or identical(@space, old @space)
-    invariant every point: List<Int> {
-      @space.holds(point)
-        == ((old @space).holds(point)
-          or (region.times_held(rooms[..at], point) > 0 and not is_covered(point, found)))
-    }
-
-    @space.add_unbeaten(room, found)
-  }
-
+  @space.widen(@whole, whole, @found.scores())
   @whole = whole
 }
 

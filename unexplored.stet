@@ -172,8 +172,37 @@ pub fn Unexplored.retry(edit self) {
   @aside.clear()
 }
 
+// Adds the points of `wider` that are outside the `present` limits, except for those that any of
+// the `found` scores matches or beats.
+pub fn Unexplored.widen(edit self, present: Region, wider: Region, found: [List<Int>]) {
+  proved require wider.includes(present) and wider.ranges.size == @objective_count
+  proved require every scores in found { scores.size == @objective_count }
+  proved require every point: List<Int> {
+    if @holds(point) { present.holds(point) }
+  }
+
+  claim if wider == present { identical(self, old self) }
+  claim every point: List<Int> {
+    @holds(point)
+      == ((old self).holds(point)
+        or (wider.holds(point) and not present.holds(point) and not is_covered(point, found)))
+  }
+
+  rooms = wider.parts_outside(present)
+  for at, room in rooms {
+    invariant at > 0 or identical(self, old self)
+    invariant every point: List<Int> {
+      @holds(point)
+        == ((old self).holds(point)
+          or (times_held(rooms[..at], point) > 0 and not is_covered(point, found)))
+    }
+
+    @add_unbeaten(room, found)
+  }
+}
+
 // Adds the points of a new box that none of the `found` scores matches or beats.
-pub fn Unexplored.add_unbeaten(edit self, room: Region, found: [List<Int>]) {
+fn Unexplored.add_unbeaten(edit self, room: Region, found: [List<Int>]) {
   proved require room.ranges.size == @objective_count
   proved require every scores in found { scores.size == @objective_count }
   proved require every point: List<Int> { not (room.holds(point) and @holds(point)) }
