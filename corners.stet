@@ -15,6 +15,7 @@ pub fn Corners.record(edit self, region: Region, at: Size) {
 
 // Returns, in order, the positions of all the boxes that share a whole face with this one. There
 // may be others among them, such as those of boxes that have left the list, so check each.
+// The order decides which boxes are joined, so users' saved searches depend on it.
 pub fn Corners.positions_beside(self, region: Region) -> List<Size> {
   var positions = List<Size>()
   var lowest = region.ranges.map(range => range.low)

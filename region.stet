@@ -1,4 +1,8 @@
 // Boxes in the space of scores. A point in that space is a list with one score for each objective.
+//
+// Users' saved searches depend on exactly where this file cuts a box, on the order in which it
+// returns the parts, and on which boxes it joins first. Another way could keep every claim true,
+// and still change the requests, so that saved answers are rejected. replay.tests checks this.
 
 part proofs/counting
 
@@ -50,7 +54,7 @@ pub fn Region.volume(self) -> big.Integer {
 }
 
 // Whether these scores match or beat any of the region's points.
-internal fn Region.is_reached_by(self, scores: [Int]) -> Bool {
+internal fn Region.has_point_matched_or_beaten_by(self, scores: [Int]) -> Bool {
   require scores.size == @ranges.size
   claim if not result {
     every point: List<Int> { not (@holds(point) and matches_or_beats(scores, point)) }
@@ -60,7 +64,7 @@ internal fn Region.is_reached_by(self, scores: [Int]) -> Bool {
 }
 
 // Whether any of the region's points matches or beats these scores.
-internal fn Region.reaches(self, scores: [Int]) -> Bool {
+internal fn Region.could_match_or_beat(self, scores: [Int]) -> Bool {
   require scores.size == @ranges.size
   claim if not result {
     every point: List<Int> { not (@holds(point) and matches_or_beats(point, scores)) }
@@ -88,7 +92,7 @@ internal fn Region.parts_unbeaten_by(self, scores: [Int]) -> List<Region> {
     times_held(result, point) == Int(@holds(point) and not matches_or_beats(scores, point))
   }
 
-  if not @is_reached_by(scores) { return [self] }
+  if not @has_point_matched_or_beaten_by(scores) { return [self] }
   var parts = List<Region>(), rest = self
   for objective, score in scores {
     // `rest` shrinks toward the beaten corner, and the parts hold all that it has lost.
@@ -110,7 +114,7 @@ internal fn Region.parts_unbeaten_by(self, scores: [Int]) -> List<Region> {
 // compared in order. Each box has the points that are worse on one objective, and tie on all of
 // those before it. There may be scores for just the first few objectives.
 internal fn Region.parts_after(self, scores: [Int]) -> List<Region> {
-  proved require @allows_floor(scores)
+  proved require @holds_point_starting_with(scores)
   claim every part in result { part.ranges.size == @ranges.size }
   claim every point: List<Int> {
     times_held(result, point) == Int(@holds(point) and comes_after(point, scores))
@@ -299,10 +303,13 @@ pub spec fn Region.holds(self, point: [Int]) -> Bool {
 }
 
 // Whether these are scores for the first few objectives, or for all, and each is within its range.
-pub spec fn Region.allows_floor(self, floor: [Int]) -> Bool {
-  floor.size <= @ranges.size
-    and every i in 0..floor.size { @ranges[i].low <= floor[i] <= @ranges[i].high }
+internal spec fn Region.holds_point_starting_with(self, scores: [Int]) -> Bool {
+  scores.size <= @ranges.size
+    and every i in 0..scores.size { @ranges[i].low <= scores[i] <= @ranges[i].high }
 }
+
+// Whether a solver may give up on this region with this floor.
+pub spec fn Region.allows_floor(self, floor: [Int]) -> Bool { @holds_point_starting_with(floor) }
 
 // Whether there are as many ranges, and each includes the other region's.
 pub spec fn Region.includes(self, other: Region) -> Bool {

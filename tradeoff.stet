@@ -128,7 +128,7 @@ pub fn Explorer.next_request(self) -> Region? {
     }
   }
 
-  @space.largest()
+  @space.largest_waiting()
 }
 
 // Records the solver's answer to the open request. A rejected answer changes nothing.
@@ -218,13 +218,13 @@ pub fn Explorer.answer(edit self, request: Region, take answer: Answer<Plan>) fa
   @check_answer(request, answer)
 
   match take answer {
-    :none_exists => @space.remove_largest()
+    :none_exists => @space.remove_largest_waiting()
     :found(solution) => {
       @space.remove_up_to(solution.scores)
       @add_find(solution)
     }
     :gave_up(best, floor) => {
-      @space.set_largest_aside(floor)
+      @space.set_largest_waiting_aside(floor)
       if take best is some(solution) { @add_find(solution) }
     }
   }
@@ -333,7 +333,7 @@ pub fn Explorer.confirmed_front<Plan: Owned + Copy>(self) -> List<Solution<Plan>
 
   claim if @is_complete() { identical(result, @front()) }
 
-  @front().filter(solution => not @space.reaches(solution.scores))
+  @front().filter(solution => not @space.could_match_or_beat(solution.scores))
 }
 
 // Returns the boxes where other compromises might still hide, largest first. They don't overlap,
@@ -347,7 +347,7 @@ pub fn Explorer.unexplored(self) -> List<Region> {
     every i in 0..j { result[i].point_count() >= result[j].point_count() }
   }
 
-  @space.largest_first()
+  @space.all_largest_first()
 }
 
 // Returns the boxes that won't be asked about before a retry, largest first.

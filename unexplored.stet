@@ -1,5 +1,9 @@
 // The space that no answer has ruled out yet, as boxes that don't overlap. Each box is either
 // waiting to be asked about, or set aside until a retry.
+//
+// Users' saved searches depend on the order of the cuts and joins here, and on how ties in size are
+// broken. Another order could keep every claim true, and still change the requests, so that saved
+// answers are rejected. replay.tests checks this.
 
 import big
 import ./points { are_ordered, comes_after, is_covered, matches_or_beats }
@@ -33,7 +37,7 @@ pub fn Unexplored.new(take whole: Region) -> Unexplored {
 pub fn Unexplored.is_empty(self) -> Bool { @waiting.is_empty() and @aside.is_empty() }
 
 // Returns the largest box that isn't set aside.
-pub fn Unexplored.largest(self) -> Region? {
+pub fn Unexplored.largest_waiting(self) -> Region? {
   claim (result is none) == every region: Region { not @has_waiting(region) }
   claim if result is some(largest) {
     @has_waiting(largest) and not @has_aside(largest) and every other: Region {
@@ -50,8 +54,8 @@ pub fn Unexplored.largest(self) -> Region? {
   @waiting.last()?.region
 }
 
-// Lists all the boxes, in the order that a retry would give them.
-pub fn Unexplored.largest_first(self) -> List<Region> {
+// Lists all the boxes, waiting or set aside, in the order that a retry would give them.
+pub fn Unexplored.all_largest_first(self) -> List<Region> {
   claim every point: List<Int> { times_held(result, point) == Int(@holds(point)) }
   claim every region: Region {
     result.has(region) == (@has_waiting(region) or @has_aside(region))
@@ -77,7 +81,7 @@ pub fn Unexplored.aside_largest_first(self) -> List<Region> {
 }
 
 // Whether any unexplored point matches or beats these scores.
-pub fn Unexplored.reaches(self, scores: [Int]) -> Bool {
+pub fn Unexplored.could_match_or_beat(self, scores: [Int]) -> Bool {
   proved require scores.size == @objective_count
   claim if not result {
     every point: List<Int> { not (@holds(point) and matches_or_beats(point, scores)) }
@@ -87,37 +91,37 @@ pub fn Unexplored.reaches(self, scores: [Int]) -> Bool {
     any point: List<Int> { @holds(point) and matches_or_beats(point, scores) }
   }
 
-  @waiting.any(entry => entry.region.reaches(scores))
-    or @aside.any(entry => entry.region.reaches(scores))
+  @waiting.any(entry => entry.region.could_match_or_beat(scores))
+    or @aside.any(entry => entry.region.could_match_or_beat(scores))
 }
 
-pub fn Unexplored.remove_largest(edit self) {
-  proved require @largest() is not none
-  claim (old self).largest() is some(asked) and every point: List<Int> {
+pub fn Unexplored.remove_largest_waiting(edit self) {
+  proved require @largest_waiting() is not none
+  claim (old self).largest_waiting() is some(asked) and every point: List<Int> {
     @holds(point) == ((old self).holds(point) and not asked.holds(point))
   }
 
   _ = @waiting.pop()
 }
 
-// Removes `least` from the largest box, along with the points there that come before it.
+// Removes `least` from the largest waiting box, along with the points there that come before it.
 pub fn Unexplored.remove_up_to(edit self, least: [Int]) {
-  proved require @largest() is some(largest) and largest.holds(least)
-  claim (old self).largest() is some(largest) and every point: List<Int> {
+  proved require @largest_waiting() is some(largest) and largest.holds(least)
+  claim (old self).largest_waiting() is some(largest) and every point: List<Int> {
     @holds(point)
       == if largest.holds(point) { comes_after(point, least) } else { (old self).holds(point) }
   }
 
   // This says the same by what's removed, which is how `Explorer.answer` has to put it.
   claim every point: List<Int> {
-    if (old self).largest() is some(largest) and largest.holds(point) {
+    if (old self).largest_waiting() is some(largest) and largest.holds(point) {
       @holds(point) == (not comes_after(least, point) and point != least)
     }
   } by {
     are_ordered(point, least)
   }
 
-  asked = @waiting.pop() else panic("there's a largest box")
+  asked = @waiting.pop() else panic("a box is waiting")
   insert_all(edit @waiting, entries_for(asked.region.parts_after(least)))
 }
 
@@ -141,15 +145,16 @@ pub fn Unexplored.remove_beaten_by(edit self, scores: [Int]) {
   }
 }
 
-// Sets the largest box aside, except for the points that come before the floor, which are removed.
-pub fn Unexplored.set_largest_aside(edit self, floor: [Int]) {
-  proved require @largest() is some(largest) and largest.allows_floor(floor)
-  claim (old self).largest() is some(largest) and every point: List<Int> {
+// Sets the largest waiting box aside, except for the points that come before the floor, which are
+// removed.
+pub fn Unexplored.set_largest_waiting_aside(edit self, floor: [Int]) {
+  proved require @largest_waiting() is some(largest) and largest.allows_floor(floor)
+  claim (old self).largest_waiting() is some(largest) and every point: List<Int> {
     @holds(point)
       == ((old self).holds(point) and not (largest.holds(point) and comes_after(floor, point)))
   }
 
-  claim (old self).largest() is some(largest) and every point: List<Int> {
+  claim (old self).largest_waiting() is some(largest) and every point: List<Int> {
     @is_set_aside(point)
       == if largest.holds(point) {
         not comes_after(floor, point)
@@ -158,7 +163,7 @@ pub fn Unexplored.set_largest_aside(edit self, floor: [Int]) {
       }
   }
 
-  asked = @waiting.pop() else panic("there's a largest box")
+  asked = @waiting.pop() else panic("a box is waiting")
   @aside.append(entries_for(asked.region.parts_from(floor)))
 }
 
@@ -263,14 +268,11 @@ fn cut(edit entries: List<Entry>, scores: [Int]) -> List<Entry> {
   for at in 0..entries.size {
     invariant kept <= at and entries.size == (old entries).size
     invariant entries[at..] == (old entries)[at..]
-    invariant entries[..kept]
-      == (old entries)[..at].filter(other => not other.region.is_reached_by(scores))
+    invariant entries[..kept] == (old entries)[..at].filter(other => other.is_spared_by(scores))
     invariant every part in parts { part.ranges.size == scores.size }
     invariant every point: List<Int> {
-      times_held(parts, point) + entries_holding(
-        (old entries)[..at].filter(other => not other.region.is_reached_by(scores)),
-        point,
-      )
+      times_held(parts, point)
+          + entries_holding((old entries)[..at].filter(other => other.is_spared_by(scores)), point)
         == if matches_or_beats(scores, point) {
           0
         } else {
@@ -278,7 +280,7 @@ fn cut(edit entries: List<Entry>, scores: [Int]) -> List<Entry> {
         }
     }
 
-    if entries[at].region.is_reached_by(scores) {
+    if entries[at].region.has_point_matched_or_beaten_by(scores) {
       parts.append(entries[at].region.parts_unbeaten_by(scores))
     } else {
       if kept < at { entries.swap(kept, at) }
@@ -379,6 +381,11 @@ spec fn is_largest_first(regions: [Region]) -> Bool {
 
 spec fn entries_holding(entries: [Entry], point: [Int]) -> Int {
   entries.count(entry => entry.region.holds(point))
+}
+
+// Whether these scores match or beat none of the entry's points.
+spec fn Entry.is_spared_by(self, scores: [Int]) -> Bool {
+  not @region.has_point_matched_or_beaten_by(scores)
 }
 
 spec fn have_objectives(entries: [Entry], count: Int) -> Bool {
