@@ -93,24 +93,23 @@ pub fn accepted_count<Plan: Owned + Copy>(
   accepted
 }
 
-// No call panics or runs forever, in any state that an explorer can be in.
+// No call panics or runs forever, in any state that an explorer can be in. There's only one step,
+// and it comes last, since a call after it would only see the states that such a step can leave.
 pub fn call_everything<Plan: Owned + Copy>(
   edit explorer: Explorer<Plan>,
-  reply: Reply<Plan>,
+  step: Step<Plan>,
+  region: Region,
   scores: [Int],
-  limits: [Range],
 ) {
   // Multiplying big integers recurses, by halves.
   claim never panics except ["deep recursion"]
   claim terminates
 
-  _ = Explorer<Plan>.new(reply.request.ranges)
+  _ = Explorer<Plan>.new(region.ranges)
   _ = (explorer.next_request(), explorer.is_complete(), explorer.unexplored(), explorer.limits())
   _ = (explorer.front(), explorer.confirmed_front(), explorer.set_aside())
-  _ = (reply.request.volume(), reply.request.contains(scores))
-  explorer.answer(reply.request, reply.answer) catch _ {}
-  explorer.retry()
-  explorer.widen(limits) catch _ {}
+  _ = (region.volume(), region.contains(scores))
+  take_step(edit explorer, step) catch _ {}
 }
 
 // What a search reports, wherever it stops, if the solver is right about the `feasible` scores.
@@ -202,7 +201,7 @@ fn use_laws<Plan: Owned + Copy>(limits: Region, feasible: [List<Int>]) {
   _ = accepted_count(edit explorer, [])
   _ = request_before_retry(edit explorer, [])
   _ = request_after(edit explorer, reply, [])
-  call_everything(edit explorer, reply, [], limits.ranges)
+  call_everything(edit explorer, :retry, limits, [])
 }
 
 fn take_step<Plan: Owned + Copy>(edit explorer: Explorer<Plan>, step: Step<Plan>) {
