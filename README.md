@@ -50,7 +50,7 @@ demo/main.stet has three objectives, and shows a search partway through. Build i
 | `set_aside()` | Returns just the boxes that are set aside, largest first. |
 | `is_complete()` | Says whether no box remains. |
 
-You can stop after any answer, and read what's known so far (see "Stopping early"). To resume later, give a new explorer the first limits, and then the same requests, answers, retries and widenings in order. You can save them in a record of your own, such as `data Reply is Json, Bytes { request: Region, answer: Answer<Text> }`.
+You can stop after any answer, and read what's known so far (see "Stopping early").
 
 ## Raising the budget
 You can widen the limits at any time, even once the front is complete, and keep all that's known. Give a range for each objective that includes its present one. Either end may move. Put this in place of the `main` above, to start with a budget of 100 and then raise it to 500:
@@ -82,8 +82,6 @@ up to 500: bus, train, plane
 - Giving the present limits again changes nothing.
 - Widening can cost more than starting again. See "What it costs".
 
-To save a widening, save its `List<Range>` among the other steps, as the loop under "When the solver runs out of time" does.
-
 ## What your solver has to do
 - Keep each objective `i` between `request.ranges[i].low` and `request.ranges[i].high`. Both ends are included, and the lower one matters too.
 - Minimize the first objective, hold it at that value, minimize the second, and so on. To maximize something, negate it.
@@ -98,7 +96,10 @@ Giving up is rejected if the floor has more scores than there are objectives, if
 
 What's left of the request is set aside, and the search goes on with the other boxes. A box that's set aside keeps the front incomplete, and keeps any solution that it could beat unconfirmed. Later finds still cut it, but it isn't asked about until you call `retry()`. So when there's no request, check `is_complete()`.
 
-This loop doubles the solver's time at each retry. It saves each step, so that if it's stopped, the next run goes on from the same place with the same time limit. For a new search, make `first_limits` and `limits` the same. To raise the budget between runs, change just `limits`, as has been done here. This is a whole src/main.stet:
+## Saving and resuming
+The same first limits and the same steps always lead to the same requests. So to resume a search, save each answer with its request, and each retry and widening, and give them to a new explorer in order.
+
+This whole src/main.stet saves each step, so that if it's stopped, the next run goes on from the same place. It doubles the solver's time at each retry, and a resumed search keeps that longer time.
 ```stet
 import io
 import json { Json }
@@ -144,8 +145,9 @@ fn Search.apply(edit self, step: Step) {
 }
 
 fn main() {
+  // For a new search, make these the same.
   first_limits = [Range { low: 0, high: 100 }, Range { low: 0, high: 24 }]
-  limits = [Range { low: 0, high: 500 }, Range { low: 0, high: 24 }]
+  limits = [Range { low: 0, high: 100 }, Range { low: 0, high: 24 }]
   var search = Search { explorer: Explorer.new(first_limits), time_limit: 10s }
   var steps = saved_steps()
   for step in steps { search.apply(step) }
@@ -167,7 +169,30 @@ fn main() {
   for trip in search.explorer.front() { Console.print("{trip.plan}: {trip.scores}") }
 }
 ```
-To save bytes in place of JSON, change these lines:
+Run it and ship it with these commands:
+```sh
+stet needs --fix  # Adds permission to write the file to package.stet.
+stet run
+stet accept       # Records any types that are saved as bytes. Commit saved/ if it's made.
+stet release
+```
+It prints:
+```text
+bus: [30, 9]
+train: [70, 4]
+```
+If the saved file doesn't read back, the program fails, and leaves the file as it was. The loop only ends once the solver has had long enough for every box. It rewrites the whole file at each step, so for many thousands of quick requests, save less often.
+
+### Raising the budget between runs
+Keep the file and `first_limits`, and change just `limits`. The next run widens the saved search, and finds the plane too.
+```diff
+-  limits = [Range { low: 0, high: 100 }, Range { low: 0, high: 24 }]
++  limits = [Range { low: 0, high: 500 }, Range { low: 0, high: 24 }]
+```
+To start again instead, move the file away, and give both the new limits.
+
+### Saving bytes in place of JSON
+Change these lines, and use the same commands.
 ```diff
 -import json { Json }
 +import bytes { Bytes }
@@ -185,16 +210,6 @@ To save bytes in place of JSON, change these lines:
 -    io.save(file, json.encode(steps))
 +    io.save(file, bytes.encode(steps))
 ```
-Either form needs permission to write its file, which the first of these commands gives. The last two are for when you ship.
-```sh
-stet needs --fix  # Adds `may edit steps.json`, or steps.bin, to package.stet.
-stet run
-stet accept       # Records the types that are saved as bytes. Commit saved/ if it's made.
-stet release
-```
-It prints the bus, the train and the plane, as the first program does. If the saved file doesn't read back, it stops with a failure, and leaves the file as it was.
-
-The requests always run out between retries, but this loop only ends once the solver has had long enough for every box. It also rewrites the whole file at each step, so for many thousands of quick requests, save less often.
 
 ## What it costs
 If the solver never gives up and you never widen, two objectives take at most one request for each compromise, and one more. Beyond that, **the tables here are examples, and not bounds.** Your problem can take many times the requests of another with as many objectives and compromises.
@@ -243,7 +258,7 @@ These searches are from bench/costly.stet. After a widening, only the further re
 ### What you can do about it
 - **Try the objectives in another order,** on a small version of your problem if you can. The compromises are the same. It's a new search, so your solver has to minimize in that order, and saved steps don't carry over.
 - **Widen once, and not in many steps.** If you know the limits that you'll need, start with them.
-- **Count the boxes after widening,** with `unexplored().size`, before you spend solver time, and start again if that looks cheaper. Compare that count with the requests that the search has taken so far. It's only a guide: an empty box takes one request, unless a find rules it out first, but one with solutions in it can take many. To start the saving loop again, move its file away, and make `first_limits` the same as `limits`.
+- **Count the boxes after widening,** with `unexplored().size`, before you spend solver time, and start again if that looks cheaper. Compare that count with the requests that the search has taken so far. It's only a guide: an empty box takes one request, unless a find rules it out first, but one with solutions in it can take many.
 
 ## Stopping early
 **`confirmed_front()` can be nearly empty until the very end,** since one small box can keep many solutions unconfirmed. The benchmark's search with three objectives takes 38,901 requests. After 35,010 requests, or nine tenths, `front()` has all 10,000 compromises, and only 47 of them are confirmed.

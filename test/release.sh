@@ -8,7 +8,7 @@ awk '/^## / { heading = $0 } /^```stet/ { print heading }' README.md > "$work/he
 diff - "$work/headings" <<'END'
 ## Using it
 ## Raising the budget
-## When the solver runs out of time
+## Saving and resuming
 END
 
 stet run demo/main.stet > "$work/demo_output"

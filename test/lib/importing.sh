@@ -4,10 +4,10 @@
 
 package=$PWD
 
-# Prints the blocks in this language that are under this heading of README.md.
+# Prints the blocks in this language that are directly under this heading of README.md.
 readme_block() {
-  awk -v heading="## $1" -v fence="\`\`\`$2" '
-    /^## / { is_in_section = ($0 == heading) }
+  awk -v heading="$1" -v fence="\`\`\`$2" '
+    sub(/^##+ /, "") { is_in_section = ($0 == heading) }
     /^```/ { is_in_block = (is_in_section && $0 == fence); next }
     is_in_block { print; has_printed = 1 }
     END { exit !has_printed }
