@@ -1,8 +1,12 @@
 # tradeoff
-A Stet package that maps the best compromises among several whole-number objectives, such as cost, time and risk, using your own solver, which minimizes one thing at a time. It keeps the unexplored space as a set of boxes, and asks the solver about the largest first. Out come the unbeaten compromises (the Pareto front) and the boxes where others might still hide.
+This Stet package finds the best compromises among several whole-number objectives, such as cost, time and risk. You bring a solver that minimizes one thing at a time, and the package tells it where to search next.
+
+A solution has a score for each objective, and lower is better. One solution *beats* another if it's better on some objective and worse on none, and *matches* it if their scores are the same. A solution that nothing beats is a *compromise*.
+
+A *box* is a range of scores for each objective, such as a cost of 31 to 500 and a time of 0 to 8 hours. The package keeps the boxes where compromises might still hide, starting with one for your limits. Each *request* asks your solver about the largest box, and the answers cut the boxes down. The *front* is the solutions that nothing found so far beats, and it's *complete* once no box remains.
 
 ## Using it
-Add it to your project with `stet add PATH/TO/THIS/FOLDER team/tradeoff`. For a new project, first run `stet new app tool empty`, and go to app/. Put this in src/main.stet, try it with `stet run`, and ship it with `stet release`, which builds out/main.
+Add the package to your project with `stet add PATH/TO/THIS/FOLDER team/tradeoff`. For a new project, first run `stet new app tool empty`, and go to app/. Put this in src/main.stet, try it with `stet run`, and ship it with `stet release`, which builds out/main.
 
 ```stet
 import team/tradeoff { Answer, Explorer, Range, Region, Solution }
@@ -34,26 +38,47 @@ bus: [30, 9]
 train: [70, 4]
 plane: [200, 1]
 ```
-demo/main.stet has three objectives, and shows a search partway through. Build it with `stet build demo/main.stet -o tmp/demo`, and run `tmp/demo`.
+The car is left out because the train beats it. For three objectives, see demo/main.stet, which you can run from this folder with `stet run demo/main.stet`.
 
+## What your solver has to do
+A request is a `Region`, which is the type of a box. Keep each objective `i` between `request.ranges[i].low` and `request.ranges[i].high`. Both ends are included, and the lower one matters too. Minimize the first objective, hold it at that value, minimize the second, and so on. To maximize something, negate it.
+
+Answer `:found(solution)` or `:none_exists` only when the solver is sure. **The package trusts what you tell it.** A solution that isn't the least, a timeout reported as `:none_exists`, or a false floor can each lose compromises without warning.
+
+If the solver runs out of time, answer `:gave_up(best, floor)`:
+- `best` is its best solution so far, or `none`. It joins the front as any find does, and needn't be the least.
+- `floor` is what it did prove, or `[]`. `[40]` says that no solution in the request has a first score below 40. `[40, 7]` also says that none has a first score of 40 and a second below 7. If the solver's bound on an objective is below the request's range, end the floor before that objective.
+
+What's left of that request is *set aside* until you call `retry()`, and the search goes on with the other boxes. So when there's no request, check `is_complete()`.
+
+## The calls
 | Call | What it does |
 |-|-|
 | `Explorer<Plan>.new(limits)` | Starts a search, with a `Range` for each objective. `Plan` is whatever you want back with each solution's scores. |
-| `next_request()` | Returns the `Region` to search, or none if the front is complete or every box is set aside. It stays the same until an answer is accepted, or you retry or widen. |
-| `answer(request, answer)` | Takes `:found(solution)`, `:none_exists` or `:gave_up(best, floor)`. It fails with a `Rejection` if the request isn't the open one, the number of scores is wrong, a score is outside the request, or the floor doesn't fit. |
-| `retry()` | Puts back all the boxes that are set aside. The request is then the largest box of all, even if another was open. |
-| `widen(limits)` | Goes on within wider limits. It fails with a `WideningRejection` if the number of ranges is wrong, or a range doesn't include the present one. |
+| `next_request()` | Returns the largest box that isn't set aside, or none if there's no such box. |
+| `answer(request, answer)` | Records the solver's answer, or fails with a `Rejection`. |
+| `retry()` | Puts back all the boxes that are set aside. |
+| `widen(limits)` | Goes on within wider limits. It fails with a `WideningRejection` unless there's a range for each objective that includes the present one. |
 | `limits()` | Returns the present limits. |
-| `front()` | Returns the solutions that nothing found so far beats, in order of their scores. |
-| `confirmed_front()` | Returns those of them that no later find within the present limits can beat either. |
-| `unexplored()` | Returns the boxes that remain, largest first, including those that are set aside. A box's `volume()` is its number of points. |
+| `front()` | Returns the front, in order of its scores. |
+| `confirmed_front()` | Returns the part of the front that no point in a box beats. |
+| `unexplored()` | Returns all the boxes that remain, largest first. They don't overlap, and a box's `volume()` is its number of points. |
 | `set_aside()` | Returns just the boxes that are set aside, largest first. |
-| `is_complete()` | Says whether no box remains. |
+| `is_complete()` | Says whether no box remains, set aside or not. |
 
-You can stop after any answer, and read what's known so far (see "Stopping early").
+An answer is rejected if it isn't for the open request, if its solution has the wrong number of scores or one outside the request, if its floor has too many scores or one outside the request, or if `best` is ruled out by its own floor. The rejection gives the first of these that applies. A rejected call changes nothing.
+
+A retry or a widening can replace the open request. So if your solver is still at work, give its answer first.
+
+A `Range` whose `low` is above its `high` panics where it's built or changed.
+
+## Stopping early
+You can stop after any answer, but **`confirmed_front()` can be nearly empty until the very end,** since one small box can keep many solutions unconfirmed. The benchmark's search with three objectives takes 38,901 requests. After 35,010 requests, or nine tenths, `front()` has all 10,000 compromises, and only 47 of them are confirmed.
+
+So don't discard the unconfirmed ones. Each is a real solution, and anything that beats it is in a box of `unexplored()`. But on a problem with many beaten solutions, most of `front()` can turn out to be beaten, and only going on with the search shows which.
 
 ## Raising the budget
-You can widen the limits at any time, even once the front is complete, and keep all that's known. Give a range for each objective that includes its present one. Either end may move. Put this in place of the `main` above, to start with a budget of 100 and then raise it to 500:
+You can widen the limits at any time, at either end, and keep all that's known. The added room becomes new boxes, less what the front already matches or beats. So a front that was complete or confirmed may no longer be. Put this in place of the `main` above, to start with a budget of 100 and then raise it to 500:
 ```stet
 fn finish(edit explorer: Explorer<Text>) {
   while explorer.next_request() is some(request) { explorer.answer(request, solve(request)) }
@@ -75,26 +100,7 @@ It prints:
 up to 100: bus, train
 up to 500: bus, train, plane
 ```
-- The front stays as it is until the next find. The added room becomes new boxes, less what the front already matches or beats.
-- "Complete" and "confirmed" speak of the present limits, so widening can take either away.
-- The request is then the largest box that isn't set aside, even if another was open. So if your solver is still at work, give its answer before you widen, or it may be rejected.
-- Widening isn't a retry. What's set aside stays so, and nothing more is set aside.
-- Giving the present limits again changes nothing.
-- Widening can cost more than starting again. See "What it costs".
-
-## What your solver has to do
-- Keep each objective `i` between `request.ranges[i].low` and `request.ranges[i].high`. Both ends are included, and the lower one matters too.
-- Minimize the first objective, hold it at that value, minimize the second, and so on. To maximize something, negate it.
-- Answer `:found` or `:none_exists` only when it's sure, and otherwise give up. The package can't tell that a solution isn't the least, that `:none_exists` was really a timeout, or that a floor is false, and any of those can lose compromises.
-
-## When the solver runs out of time
-Answer `:gave_up(best, floor)`, with either, both or neither of these:
-- `best` is the solver's best solution so far, or `none`. It needn't be the least. It joins the front as any find does, and shows nothing to be empty.
-- `floor` is what the solver did prove, or `[]`. It has scores for the first few objectives, or for all, that no solution in the request comes before. `[40]` says that none has a first score below 40. `[40, 7]` also says that none has a first score of 40 and a second below 7.
-
-Giving up is rejected if the floor has more scores than there are objectives, if one of them is outside the request's range, or if `best` comes before it. So if your solver's bound on an objective is below that range, end the floor before that objective.
-
-What's left of the request is set aside, and the search goes on with the other boxes. A box that's set aside keeps the front incomplete, and keeps any solution that it could beat unconfirmed. Later finds still cut it, but it isn't asked about until you call `retry()`. So when there's no request, check `is_complete()`.
+Widening can cost more than starting again, so read "What it costs" first.
 
 ## Saving and resuming
 The same first limits and the same steps always lead to the same requests. So to resume a search, save each answer with its request, and each retry and widening, and give them to a new explorer in order.
@@ -214,7 +220,7 @@ Change these lines, and use the same commands.
 ## What it costs
 If the solver never gives up and you never widen, two objectives take at most one request for each compromise, and one more. Beyond that, **the tables here are examples, and not bounds.** Your problem can take many times the requests of another with as many objectives and compromises.
 
-These figures are from bench/main.stet, where the scores are random and every solution is a compromise. The times leave out the solver's.
+These figures are from bench/main.stet, where the scores are random and every solution is a compromise. The times leave out the solver's, and grow faster than the front: three objectives with 30,000 compromises take about 40 s.
 
 | Objectives | Compromises | Requests | Time in the package |
 |-:|-:|-:|-:|
@@ -225,9 +231,7 @@ These figures are from bench/main.stet, where the scores are random and every so
 | 6 | 100 | 36,859 | 0.2 s |
 | 8 | 60 | 173,498 | 0.9 s |
 
-Each find is compared with every box and every reported solution that comes after it. On these problems, three objectives with 30,000 compromises take about 40 s.
-
-Widening can take fewer requests than starting again, as it does on four of these problems when the first objective's upper end goes from 900,000 to 1,000,000 in one step, once the front is complete:
+On these problems, widening takes fewer requests than starting again. Here the first objective's upper end goes from 900,000 to 1,000,000 in one step, once the front is complete:
 
 | Objectives | Compromises | Requests after widening | Starting again |
 |-:|-:|-:|-:|
@@ -237,10 +241,10 @@ Widening can take fewer requests than starting again, as it does on four of thes
 | 8 | 60 | 34,296 | 173,498 |
 
 ### When it costs far more
-- **The front is regular.** With three or more objectives, compromises that are evenly spaced along lines can take requests that grow with the square of their number, though no solution is beaten. The package's own time grows faster still.
-- **Many solutions are beaten.** While the solution that beats them waits in a small box, the solver may be asked to find them in larger ones. That happens with three or more objectives, and with two after a widening, even one that comes before any answer.
-- **You widen a regular front, or one with many objectives.** Even raising one limit by 1 can take more requests than starting again, and on a regular front, far more. With 2,000 compromises below, the `widen` call alone can take 10 s.
-- **You widen in many steps, or move many ends.** Each end adds boxes of its own, each time that it moves. That costs time and memory too: with forty objectives below, the one `widen` call can take 12 s.
+- **The front is regular.** With three or more objectives, compromises that are evenly spaced along lines can take requests that grow with the square of their number. The package's own time grows faster still.
+- **Many solutions are beaten.** The solver may be asked to find them before the one that beats them. That happens with three or more objectives, and with two after a widening, even one that comes before any answer.
+- **You widen a regular front, or one with many objectives.** Even raising one limit by 1 can take far more requests than starting again. With 2,000 compromises below, the `widen` call alone can take 10 s.
+- **You widen in many steps, or move many ends.** Each end adds boxes each time that it moves, which costs time and memory too. With forty objectives below, the one `widen` call can take 12 s.
 
 These searches are from bench/costly.stet. After a widening, only the further requests are counted.
 
@@ -256,19 +260,9 @@ These searches are from bench/costly.stet. After a widening, only the further re
 | Forty objectives, every upper end raised by 1 | 4 | 979,335 | Starting again | 30,133 |
 
 ### What you can do about it
-- **Try the objectives in another order,** on a small version of your problem if you can. The compromises are the same. It's a new search, so your solver has to minimize in that order, and saved steps don't carry over.
+- **Try the objectives in another order,** on a small version of your problem if you can. The compromises are the same, but it's a new search, so your solver has to minimize in that order, and saved steps don't carry over.
 - **Widen once, and not in many steps.** If you know the limits that you'll need, start with them.
-- **Count the boxes after widening,** with `unexplored().size`, before you spend solver time, and start again if that looks cheaper. Compare that count with the requests that the search has taken so far. It's only a guide: an empty box takes one request, unless a find rules it out first, but one with solutions in it can take many.
-
-## Stopping early
-**`confirmed_front()` can be nearly empty until the very end,** since one small box can keep many solutions unconfirmed. The benchmark's search with three objectives takes 38,901 requests. After 35,010 requests, or nine tenths, `front()` has all 10,000 compromises, and only 47 of them are confirmed.
-
-So don't discard the unconfirmed ones. If your solver is right, you can rely on this much of `front()`:
-- Each is a real solution within the limits, and nothing found so far beats it.
-- Any solution within the limits that beats one of them is in a box of `unexplored()`.
-- So is any solution within the limits that none of them matches or beats.
-
-But an unconfirmed solution may not be a compromise. On a problem with many beaten solutions, most of `front()` can turn out to be beaten, and only going on with the search shows which.
+- **Count the boxes after widening,** with `unexplored().size`, before you spend solver time. If there are more boxes than the search has taken requests, starting again may be cheaper. It's only a guide, since a box with solutions in it can take many requests.
 
 ## What's proved
 A point is a list with one score for each objective. An answer *shows a point to be empty* if the point is in the request and comes before the `:found` solution or the floor, comparing the objectives in order. `:none_exists` shows the whole request to be empty.
