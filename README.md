@@ -3,7 +3,7 @@ This Stet package finds the best compromises among several whole-number objectiv
 
 A solution has a score for each objective, and lower is better. One solution *beats* another if it's better on some objective and worse on none, and *matches* it if their scores are the same. A solution that nothing beats is a *compromise*.
 
-A *box* is a range of scores for each objective, such as a cost of 31 to 500 and a time of 0 to 8 hours. The package keeps the boxes where compromises might still hide, starting with one for your limits. Each *request* asks your solver about the largest box, and the answers cut the boxes down. The *front* is the solutions that nothing found so far beats, and it's *complete* once no box remains.
+A *box* is a range of scores for each objective, such as a cost of 31 to 500 and a time of 0 to 8 hours, and each combination of those scores is a *point*. The package keeps the boxes where compromises might still hide, starting with one for your limits. Each *request* asks your solver about the largest box, and the answers cut the boxes down. The *front* is the solutions that nothing found so far beats, and it's *complete* once no box remains.
 
 ## Using it
 Add the package to your project with `stet add PATH/TO/THIS/FOLDER team/tradeoff`. For a new project, first run `stet new app tool empty`, and go to app/. Put this in src/main.stet, try it with `stet run`, and ship it with `stet release`, which builds out/main.
@@ -47,9 +47,9 @@ Answer `:found(solution)` or `:none_exists` only when the solver is sure. **The 
 
 If the solver runs out of time, answer `:gave_up(best, floor)`:
 - `best` is its best solution so far, or `none`. It joins the front as any find does, and needn't be the least.
-- `floor` is what it did prove, or `[]`. `[40]` says that no solution in the request has a first score below 40. `[40, 7]` also says that none has a first score of 40 and a second below 7. If the solver's bound on an objective is below the request's range, end the floor before that objective.
+- `floor` is what it did prove about the first few objectives, or `[]`. `[40]` says that no solution in the request has a first score below 40. `[40, 7]` also says that none has a first score of 40 and a second below 7. If the solver's bound on an objective is below the request's range, end the floor before that objective.
 
-What's left of that request is *set aside* until you call `retry()`, and the search goes on with the other boxes. So when there's no request, check `is_complete()`.
+What's left of that request is *set aside* until you call `retry()`, and the search goes on with the other boxes. Later finds still cut it. When there's no request, some boxes may be set aside, so check `is_complete()`.
 
 ## The calls
 | Call | What it does |
@@ -70,15 +70,15 @@ An answer is rejected if it isn't for the open request, if its solution has the 
 
 A retry or a widening can replace the open request. So if your solver is still at work, give its answer first.
 
-A `Range` whose `low` is above its `high` panics where it's built or changed.
+A `Range` is checked at run time, and panics where it's built or changed if its `low` is above its `high`.
 
 ## Stopping early
 You can stop after any answer, but **`confirmed_front()` can be nearly empty until the very end,** since one small box can keep many solutions unconfirmed. The benchmark's search with three objectives takes 38,901 requests. After 35,010 requests, or nine tenths, `front()` has all 10,000 compromises, and only 47 of them are confirmed.
 
-So don't discard the unconfirmed ones. Each is a real solution, and anything that beats it is in a box of `unexplored()`. But on a problem with many beaten solutions, most of `front()` can turn out to be beaten, and only going on with the search shows which.
+So don't discard the unconfirmed ones. "What's proved" says how far you can rely on them. But on a problem with many beaten solutions, most of `front()` can turn out to be beaten, and only going on with the search shows which.
 
 ## Raising the budget
-You can widen the limits at any time, at either end, and keep all that's known. The added room becomes new boxes, less what the front already matches or beats. So a front that was complete or confirmed may no longer be. Put this in place of the `main` above, to start with a budget of 100 and then raise it to 500:
+You can widen the limits at any time, at either end, and keep all that's known. The added room becomes new boxes, less what the front already matches or beats. So a front that was complete or confirmed may no longer be. What's set aside stays so. Put this in place of the `main` above, to start with a budget of 100 and then raise it to 500:
 ```stet
 fn finish(edit explorer: Explorer<Text>) {
   while explorer.next_request() is some(request) { explorer.answer(request, solve(request)) }
@@ -231,7 +231,7 @@ These figures are from bench/main.stet, where the scores are random and every so
 | 6 | 100 | 36,859 | 0.2 s |
 | 8 | 60 | 173,498 | 0.9 s |
 
-On these problems, widening takes fewer requests than starting again. Here the first objective's upper end goes from 900,000 to 1,000,000 in one step, once the front is complete:
+Widening can take fewer requests than starting again, as it does on four of these problems when the first objective's upper end goes from 900,000 to 1,000,000 in one step, once the front is complete:
 
 | Objectives | Compromises | Requests after widening | Starting again |
 |-:|-:|-:|-:|
@@ -243,7 +243,7 @@ On these problems, widening takes fewer requests than starting again. Here the f
 ### When it costs far more
 - **The front is regular.** With three or more objectives, compromises that are evenly spaced along lines can take requests that grow with the square of their number. The package's own time grows faster still.
 - **Many solutions are beaten.** The solver may be asked to find them before the one that beats them. That happens with three or more objectives, and with two after a widening, even one that comes before any answer.
-- **You widen a regular front, or one with many objectives.** Even raising one limit by 1 can take far more requests than starting again. With 2,000 compromises below, the `widen` call alone can take 10 s.
+- **You widen a regular front, or one with many objectives.** Even raising one limit by 1 can take more requests than starting again, and on a regular front, far more. With 2,000 compromises below, the `widen` call alone can take 10 s.
 - **You widen in many steps, or move many ends.** Each end adds boxes each time that it moves, which costs time and memory too. With forty objectives below, the one `widen` call can take 12 s.
 
 These searches are from bench/costly.stet. After a widening, only the further requests are counted.
@@ -265,45 +265,26 @@ These searches are from bench/costly.stet. After a widening, only the further re
 - **Count the boxes after widening,** with `unexplored().size`, before you spend solver time. If there are more boxes than the search has taken requests, starting again may be cheaper. It's only a guide, since a box with solutions in it can take many requests.
 
 ## What's proved
-A point is a list with one score for each objective. An answer *shows a point to be empty* if the point is in the request and comes before the `:found` solution or the floor, comparing the objectives in order. `:none_exists` shows the whole request to be empty.
+These promises hold whatever the solver answers, and whenever you retry or widen:
+- **No reported solution is matched or beaten by another.**
+- **Your solver is never asked again about a point that it has shown to be empty,** nor, before a retry, about one that's set aside. An answer shows the request's points to be empty if they come before its `:found` solution or its floor, and `:none_exists` shows that of them all.
+- **The requests run out between retries.** A search accepts at most as many answers as its latest limits have points. That's a huge number, so it doesn't show that a search ends soon.
+- **No call panics or runs forever,** in any state of the search, unless the program runs out of memory or stack. That covers the table under "The calls".
 
-Whatever the solver answers, and whenever you retry or widen:
-- No reported solution is matched or beaten on every objective by another reported one, and each is reported just as it was given. `front()` is in order of the scores.
-- No request has even one point that an earlier answer showed to be empty. A point that's set aside isn't asked about before a retry.
-- The front is called complete exactly when no box remains, set aside or not.
-- An answer is accepted exactly when it's for the open request, its solution and floor are within that request, and the solution doesn't come before the floor. A rejected one changes nothing.
-- A rejection gives the first thing that's wrong, in this order: the request, the solution's number of scores, each of its scores, the floor's number of scores, each of its scores, and a solution that comes before the floor.
-- The boxes never overlap, and hold exactly the points within the present limits that no answer has shown to be empty and no reported solution matches or beats. Each has at least one point. `unexplored()` lists them largest first.
-- The points that are set aside are exactly those that remain of the requests given up on since the last retry. `set_aside()` lists their boxes largest first, and each is in `unexplored()` too.
-- The request is a largest box of those that aren't set aside, and there's none exactly when they all are. With nothing set aside, it's the first in `unexplored()`.
-- A retry leaves nothing set aside, and changes neither the front nor which points remain. With nothing set aside, it changes nothing.
-- A widening is accepted exactly when it has a range for each objective that includes the present one. A rejected one changes nothing, and the rejection gives the wrong number of ranges, or else the first objective whose range is too narrow.
-- `limits()` gives the first limits, or those of the latest widening that was accepted.
-- A widening leaves the front and the boxes that are set aside as they were. The only points that become unexplored are the added ones that no reported solution matches or beats. Giving the present limits changes nothing.
-- `confirmed_front()` has exactly the reported solutions that no point in a box matches or beats.
-- The requests run out: between retries, a search accepts at most as many answers as its latest limits have points. That's a huge number, so it doesn't show that a search ends soon. How many requests one really takes is only tested.
-- None of the calls in the table under "Using it" panics or runs forever, unless the program runs out of memory or stack.
+These hold too if all that the solver says is true, and your problem has the same solutions from start to finish. They speak of the solutions within the present limits.
+- **No compromise is lost.** Wherever you stop, each solution is either matched or beaten by a reported one, or is still in a box.
+- **A complete front has exactly the scores of the compromises.**
+- **Every reported solution is real, and nothing beats a confirmed one.** Any solution that beats an unconfirmed one is still in a box.
 
-If all that the solver says is true, and your problem has the same solutions from start to finish, then however often it gives up and whenever you retry or widen:
-- Only real solutions within the present limits are reported.
-- Wherever you stop, each solution within the present limits is either matched or beaten by a reported one, or is in one of the boxes.
-- No solution within the present limits beats a confirmed one. Any that beats an unconfirmed one is in one of the boxes.
-- A complete front has exactly the unbeaten scores within the present limits.
+Each call is also proved to do what that table says, and to reject just what it should, for the right reason. The claims in tradeoff.stet have the details, and the laws about whole searches are in proved.stet.
 
-The proofs cover any number of objectives and any scores. They're checked for three types of plan: Int, Text, and a record that holds a list and a map. The package only moves and copies a plan, but other types aren't proved. The proofs assume the claims of Stet's `big` and standard libraries. The laws about whole searches are in proved.stet.
+The proofs cover any number of objectives and any scores. They're checked for plans that are an Int, a Text, or a record that holds a list and a map. The package only moves and copies a plan, but other types aren't proved. The proofs assume the claims of Stet's `big` and standard libraries.
 
 ## What's only tested
-- **How many requests a search takes.** That's the limit for two objectives and each count on this page, but not the times. No test says how costly a search can get.
-- **That a search with no widening makes the same requests as in earlier versions.**
-- **That an answer's time grows no faster than the number of boxes,** on the benchmark's random problems with four to forty objectives, in searches with no giving up or widening.
-- **The time of one search that gives up.** Giving up on every third request, the benchmark's search with five objectives has to finish in 10 s. It takes about 0.2 s.
-- **The time of one search that's widened.** With its first range raised from 100,000 to 1,000,000 in nine steps, the same search has to finish in 10 s. It takes about 0.2 s too.
-- **That saved answers, retries and widenings resume a search.** No proof says how the space is split into boxes, or which of two equally large ones is asked about first. replay.tests holds those to a saved search, and to the recorded requests of 170 longer ones. saving.tests reads them back from JSON and from bytes, including replies that were saved before a solver could give up, and steps that were saved before their type had a case for widening.
-- **That a program which imports the package can be released,** and then gives the same answers. The tests release the programs on this page, the demo, and one that makes every call with five types of plan.
-- **That the saving loop runs as told,** for JSON and for bytes, and refuses a file that's cut short anywhere, without changing it.
-- **The order of `confirmed_front()`** before the search is complete, and **the text** of a range, a region or a rejection.
+- **The number of requests is only tested.** That covers the limit for two objectives and each count on this page. No test says how costly a search can get.
+- **Speed is only tested, and loosely.** The times on this page aren't checked. Four of the benchmark's searches have limits of 10 or 20 s, and on random problems an answer's time has to grow no faster than the number of boxes.
+- **Resuming a saved search is only tested,** since no proof says how the space is split into boxes, or which of two equally large ones comes first. The tests hold the requests to those of 170 recorded searches, and read back JSON and bytes that earlier versions saved.
+- **Releasing a program that imports the package is only tested.** The tests run and release the demo, every program on this page, and one that makes every call with five types of plan. They also cut the saving loop's file short at every length.
+- **A few details are only tested.** They're the order of `confirmed_front()` before the search is complete, and the text of a range, a region or a rejection.
 
-The tests also compare whole searches with a plain model after every answer. They use a solver that's right, for up to five objectives, and solvers whose answers aren't the least, for up to six. Others give up, truthfully for up to five objectives, and with any solution and floor for three. Both kinds that give up are also run with widenings.
-
-## What's checked at run time
-A `Range` whose `low` is above its `high` is a caller's mistake, and panics where the range is built or changed.
+The tests also compare whole searches with a plain model after every step, using solvers that are right, that are wrong, and that give up.
