@@ -20,5 +20,6 @@ None.
 - Of two equally large boxes, the one that was made later is asked about first.
 - A retry puts boxes back as they are, ahead of any others of their size. Of two such boxes, the one that has been set aside for longer comes first, counting from when it was last cut. The unexplored boxes are listed in that order even before the retry.
 - A widening makes new boxes for the room that it adds, and leaves the others as they are. So the open request stays open, unless a new box is at least as large, and a complete front stays so if it matches or beats all the added room.
+- A rejected widening gives the wrong number of ranges, or else names the first objective whose range is too narrow.
 - One objective is allowed, and so is none. The first answer that doesn't give up then completes the front, until the limits are widened.
 - No size of front is promised to be fast. A regular one of a few thousand compromises can take minutes in the package, and so can one widening of it. Random ones of more than some 30,000 needn't be fast either.
