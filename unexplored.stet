@@ -195,7 +195,6 @@ pub fn Unexplored.widen(edit self, present: Region, wider: Region, found: [List<
 
   rooms = wider.parts_outside(present)
   for at, room in rooms {
-    invariant at > 0 or identical(self, old self)
     invariant every point: List<Int> {
       @holds(point)
         == ((old self).holds(point)
